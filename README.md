@@ -1,0 +1,3 @@
+# Backup Without Repeats
+
+A TCP backup server that stores each chunk once, however many snapshots use it.

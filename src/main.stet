@@ -1,0 +1,37 @@
+// A backup server that stores each chunk once. README.md describes its protocol.
+import cli
+import net
+import system
+import tasks
+import server/config
+import server/listener
+import server/saved_state
+import ./state { database }
+import ./talk
+
+// Stores backups for the laptops in TOKENS, which is a list such as ann:TOKEN,bo:TOKEN.
+data Options is cli.Cli {
+  listen: net.Address,  // where laptops connect
+  data: cli.File,       // the folder that holds the backups
+}
+
+fn serve(address: net.Address, tokens: config.Tokens) {
+  has_listened = listener.serve(
+    address.host,
+    address.port,
+    talk.options,
+    port => Console.line("listening on {address.line_with_port(port)}"),
+    connection => talk.handle_connection(edit connection, tokens),
+    talk.send_goodbye,
+  )
+  if not has_listened { tasks.quit(1) }
+}
+
+fn main() {
+  system.private_file_modes()  // so that this machine's other users can't read what it saves
+  options = cli.read<Options>("server")
+  tokens = config.tokens_from_env("TOKENS")
+  with saved_state.Store = database.open_in(options.data.path()) {
+    database.upkeep().run(() => serve(options.listen, tokens))
+  }
+}
