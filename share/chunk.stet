@@ -1,0 +1,41 @@
+// A chunk is a piece of a file, and is named by its contents.
+import arrays
+import codec
+import sha256
+
+pub const max_chunk_size = 256 << 10
+
+pub type ChunkSize = Int where 1 <= it <= max_chunk_size
+
+// The size is part of the name, so a caller who lies about it names a chunk that can't be sent.
+pub data ChunkId { hash: [u8; 32], size: ChunkSize }
+pub ChunkId is Ordered
+
+pub fn ChunkId.of(bytes: [u8]) -> ChunkId {
+  require 1 <= bytes.size <= max_chunk_size
+
+  ChunkId { hash: sha256.sha256(bytes), size: bytes.size }
+}
+
+pub fn ChunkId.matches(self, bytes: [u8]) -> Bool {
+  bytes.size == @size and sha256.sha256(bytes) == @hash
+}
+
+pub fn ChunkId.text(self) -> Text { "{codec.hex(@hash)} {@size}" }
+
+pub fn parse_id(hash: Str, size: Str) -> ChunkId? {
+  digest = try codec.from_hex(hash)
+  if digest.size != 32 { return none }
+  ChunkId { hash: arrays.filled_by(i => digest[i]), size: try ChunkSize.of(try size.to_u64()) }
+}
+
+// This is the first example in FIPS 180.
+expect ChunkId.of("abc").text()
+  == "ba7816bf8f01cfea414140de5dae2223b00361a396177a9cb410ff61f20015ad 3"
+
+test "a name matches only its own bytes, at its own size" {
+  id = ChunkId.of("abc")
+  expect id.matches("abc")
+  expect not id.matches(each("abd", "ab", "abcd", ""))
+  expect not ChunkId { ..id, size: 4 }.matches("abc")
+}
