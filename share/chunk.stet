@@ -29,6 +29,16 @@ pub fn parse_id(hash: Str, size: Str) -> ChunkId? {
   ChunkId { hash: arrays.filled_by(i => digest[i]), size: try ChunkSize.of(try size.to_u64()) }
 }
 
+// Bytes that have been checked against their name.
+pub type Chunk { pub readonly id: ChunkId, pub readonly bytes: List<u8> }
+  claim @id.matches(@bytes)
+
+pub fn verify(id: ChunkId, take bytes: List<u8>) -> Chunk? {
+  claim (result is not none) == id.matches(bytes)
+
+  if id.matches(bytes) { Chunk { id, bytes } } else { none }
+}
+
 // This is the first example in FIPS 180.
 expect ChunkId.of("abc").text()
   == "ba7816bf8f01cfea414140de5dae2223b00361a396177a9cb410ff61f20015ad 3"
