@@ -19,6 +19,10 @@ pub data Item { path: TreePath, mode: Mode }
 
 pub type Entry = folder(Item) | file(Item) | chunk(ChunkId)
 
+pub fn chunks_in(entries: [Entry]) -> List<ChunkId> {
+  entries.filter_map(entry => if entry is :chunk(id) { id } else { none })
+}
+
 // ## Lines
 
 const unescaped = ascii_set_where(c => c is '!'..='~' and c != '%')

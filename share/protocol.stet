@@ -8,12 +8,19 @@ pub type Label = Text
   where 1 <= it.size <= 100 and it.bytes.all(byte => label_bytes.has(byte)),
     "must be 1 to 100 letters, digits, dots, underscores or hyphens"
 
-pub type Request = begin(Label)
+pub const max_page_entries = 1_000
+pub type EntryCount = Int where 1 <= it <= max_page_entries
+
+// After `begin`, a connection takes only `add` and `finish`, until it has finished.
+pub type Request = begin(Label) | add(EntryCount) | finish
 
 // The server sends one as `ERR name`.
 pub table Refusal | meaning: Str {
   bad_request     | "the server didn't understand the request"
   denied          | "the token is wrong"
+  bad_listing     | "an entry of the listing is malformed or out of order"
+  bad_chunk       | "a chunk's bytes don't match its name"
+  missing         | "there's no such backup"
   too_many        | "this laptop has too many backups"
   full            | "the server is out of space"
   busy            | "the server is busy, so try again later"
@@ -26,12 +33,16 @@ pub fn parse_login(line: Str) -> Str? { line.strip_prefix("LOGIN ") }
 pub fn parse_request(line: Str) -> Request? {
   match line.split(' ').list() {
     ["BEGIN", label] => :begin(try Label.of(label))
+    ["ADD", count] => :add(try EntryCount.of(try count.to_u64()))
+    ["FINISH"] => :finish
     else => none
   }
 }
 
 expect parse_request("BEGIN home-2027.01") == :begin("home-2027.01")
+expect parse_request("ADD 1000") == :add(1000)
 
 test "a malformed request isn't parsed" {
   expect parse_request(each("", "BEGIN", "BEGIN ", "BEGIN a b", "BEGIN a/b", "begin a")) is none
+  expect parse_request(each("ADD", "ADD 0", "ADD 1001", "ADD -1", "FINISH 1")) is none
 }

@@ -6,6 +6,7 @@ import tasks
 import server/config
 import server/listener
 import server/saved_state
+import server/saved_state_disk
 import ./state { database }
 import ./talk
 
@@ -31,7 +32,7 @@ fn main() {
   system.private_file_modes()  // so that this machine's other users can't read what it saves
   options = cli.read<Options>("server")
   tokens = config.tokens_from_env("TOKENS")
-  with saved_state.Store = database.open_in(options.data.path()) {
+  with saved_state.Store = saved_state_disk.open_in(database, options.data.path()) {
     database.upkeep().run(() => serve(options.listen, tokens))
   }
 }

@@ -1,5 +1,6 @@
 // These tests run the real main on a simulated network, disk and clock.
 import server/scenarios { checkpoint, power_loss, send_sigterm, start, write_bytes }
+import /share/chunk { ChunkId }
 
 with scenarios
 
@@ -25,6 +26,34 @@ fn expect_refusal(connection: Str, text: Str, refusal: Str) {
   reply = write_bytes(connection, text, 30s)
   expect reply.bytes().utf8_lossy() == "ERR {refusal}\n"
   expect reply.is_closed()
+}
+
+fn chunk_line(piece: Str) -> Text { "CHUNK {ChunkId.of(piece).text()}\n" }
+
+// The request that lists one file, made of these pieces.
+fn add_file(path: Str, pieces: [Str]) -> Text {
+  "ADD {1 + pieces.size}\nFILE 644 {path}\n" + pieces.map(piece => chunk_line(piece)).join("")
+}
+
+// The server's request for these pieces. If it needs none, the page is done at once.
+fn need(pieces: [Str]) -> Text {
+  if pieces.is_empty() { return "NEED 0\nOK\n" }
+  "NEED {pieces.size}\n" + pieces.map(piece => chunk_line(piece)).join("")
+}
+
+// Signs in on a new connection, opens an upload, and returns its id.
+fn begin(connection: Str, owner: Str) -> Int {
+  sign_in(connection, owner)
+  send(connection, "BEGIN home\n").trim_prefix("OK ").trim_end().to_int() else panic("no id")
+}
+
+// Makes a snapshot of one file, and expects to be asked for just the pieces in `unknown`.
+fn back_up(connection: Str, owner: Str, pieces: [Str], unknown: [Str]) -> Int {
+  id = begin(connection, owner)
+  expect send(connection, add_file("a", pieces)) == need(unknown)
+  if not unknown.is_empty() { expect send(connection, unknown.join("")) == "OK\n" }
+  expect send(connection, "FINISH\n") == "OK\n"
+  id
 }
 
 // ## Connections
@@ -65,5 +94,55 @@ test "a shutdown doesn't wait for an idle caller" {
     send_sigterm()
     expect since.exit_codes() == [0]
     expect checkpoint().at - since.at < 1000
+  })
+}
+
+// ## Uploading
+
+test "a chunk is asked for once, whoever lists it and however often" {
+  with_server(() => {
+    _ = back_up("ann", "ann", ["red", "green", "red"], unknown: ["red", "green"])
+    _ = back_up("bo", "bo", ["green", "blue", "red"], unknown: ["blue"])
+
+    power_loss()
+    start([])
+    _ = back_up("ann again", "ann", ["blue", "red"], unknown: [])
+  })
+}
+
+test "bytes that don't match their name aren't stored" {
+  with_server(() => {
+    _ = begin("forger", "bo")
+    expect send("forger", add_file("a", ["red"])) == need(["red"])
+    expect_refusal("forger", "rod", "bad_chunk")
+
+    _ = back_up("ann", "ann", ["red"], unknown: ["red"])
+  })
+}
+
+test "a known hash with the wrong size isn't taken for the stored chunk" {
+  with_server(() => {
+    _ = back_up("ann", "ann", ["red"], unknown: ["red"])
+    _ = begin("liar", "bo")
+    lie = chunk_line("red").replace(" 3\n", " 2\n")
+    expect send("liar", "ADD 2\nFILE 644 a\n{lie}") == "NEED 1\n{lie}"
+    expect_refusal("liar", "re", "bad_chunk")
+  })
+}
+
+test "a listing that couldn't be restored is refused, even across pages" {
+  with_server(() => {
+    _ = begin("ann", "ann")
+    expect send("ann", add_file("a", [])) == need([])
+    expect_refusal("ann", add_file(each("a", "a/b", "b/c", "../b"), []), "bad_listing")
+  })
+}
+
+test "a request that's out of turn is refused" {
+  with_server(() => {
+    sign_in("ann", "ann")
+    expect_refusal("ann", each("FINISH\n", "ADD 1\nFILE 644 a\n"), "bad_request")
+    _ = begin("bo", "bo")
+    expect_refusal("bo", "BEGIN again\n", "bad_request")
   })
 }

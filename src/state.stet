@@ -1,11 +1,32 @@
 // The saved state. A backup is an upload while it's open, and a snapshot once it's finished.
 import server/saved_state
 import server/store
+import /share/chunk { Chunk, ChunkId }
+import /share/listing { Entry, Position }
 import /share/protocol { BackupId, Label, Refusal }
+import ./pool { Pool }
 
 pub const max_backups_per_owner = 10_000
 
-pub data Backup { owner: Text, label: Label, started: Moment }
+pub data Upload {
+  last_active: Moment,
+  position: Position = :start,
+  wanted: List<ChunkId> = [],  // The chunks of its latest page that it still has to send.
+}
+
+pub type Stage = uploading(Upload) | finished
+
+pub data Backup {
+  owner: Text,
+  label: Label,
+  started: Moment,
+  stage: Stage,
+  size: Int = 0,  // The size of its files, with any repeats.
+  page_count: Int = 0,
+}
+
+// A listing is saved in the pieces that it was sent in, so that no change is large.
+data Page { entries: List<Entry> }
 
 data BackupIndexes { owner: store.Index<Text> }
 
@@ -16,6 +37,8 @@ BackupIndexes is store.Indexes<BackupId, Backup> {
 pub type State {
   next_id: BackupId = 1,
   backups: store.Table<BackupId, Backup, store.InMemory, BackupIndexes> = store.Table(),
+  pages: store.Table<(BackupId, Int), Page, store.OnDisk> = store.Table(),
+  pool: Pool = Pool(),
 }
 
 pub State is store.Tables
@@ -26,12 +49,70 @@ pub State is saved_state.Stored {
   fn rules(_before: State, _after: State, edit _tx: saved_state.Tx) {}
 }
 
-// Opens an upload.
+// ## Uploading
+
 pub fn State.begin(edit self, owner: Str, label: Label, now: Moment) -> BackupId {
   if @backups.count_by(it => it.owner, owner) >= max_backups_per_owner { fail Refusal.too_many }
 
   id = @next_id
   @next_id += 1
-  @backups.insert(id, Backup { owner, label, started: now })
+  @backups.insert(id, Backup {
+    owner,
+    label,
+    started: now,
+    stage: :uploading(Upload { last_active: now }),
+  })
+
   id
+}
+
+fn State.open_upload(self, id: BackupId) -> (Backup, Upload) {
+  backup = @backups.get(id) else fail Refusal.missing
+  :uploading(upload) = backup.stage else fail Refusal.missing
+  (backup, upload)
+}
+
+// Adds to an upload's listing, and returns the chunks that it has to send, each once. It holds the
+// others from this change on, so they can't be reclaimed after it was told not to send them.
+pub fn State.add_page(edit self, id: BackupId, entries: [Entry], now: Moment) -> List<ChunkId> {
+  (backup, upload) = @open_upload(id)
+  if not upload.wanted.is_empty() { fail Refusal.bad_request }
+  position = upload.position.after(entries) else fail Refusal.bad_listing
+
+  chunks = listing.chunks_in(entries)
+  var wanted = List<ChunkId>()
+  for chunk in chunks {
+    if not @pool.hold(chunk, id) { wanted.push_unique(chunk) }
+  }
+
+  @pages.put((id, backup.page_count), Page { entries: copy entries })
+  @backups.put(id, Backup {
+    ..backup,
+    stage: :uploading(Upload { last_active: now, position, wanted }),
+    size: backup.size + chunks.sum(chunk => chunk.size),
+    page_count: backup.page_count + 1,
+  })
+
+  wanted
+}
+
+pub fn State.receive(edit self, id: BackupId, chunks: [Chunk], now: Moment) {
+  (backup, upload) = @open_upload(id)
+  var wanted = copy upload.wanted
+  for chunk in chunks {
+    if not wanted.has(chunk.id) { fail Refusal.bad_chunk }
+    @pool.store(chunk, id)
+    wanted.retain(other => other != chunk.id)
+  }
+
+  @backups.put(id, Backup {
+    ..backup,
+    stage: :uploading(Upload { ..upload, last_active: now, wanted }),
+  })
+}
+
+pub fn State.finish(edit self, id: BackupId) {
+  (backup, upload) = @open_upload(id)
+  if not upload.wanted.is_empty() { fail Refusal.bad_request }
+  @backups.put(id, Backup { ..backup, stage: :finished })
 }

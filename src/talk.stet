@@ -6,15 +6,21 @@ import server/auth_throttle
 import server/config
 import server/listener { Connection }
 import server/rules
-import /share/protocol { Refusal, Request }
+import /share/chunk { Chunk, ChunkId }
+import /share/listing { Entry }
+import /share/protocol { BackupId, EntryCount, Label, Refusal, Request }
 import ./state { database }
 
 const max_request_size = 512
+
+// Chunks are saved in batches of about this many bytes, which share a sync.
+const batch_size = 4 << 20
 
 pub const options: listener.Options = listener.Options {
   idle_timeout: 10m,
   read_timeout: 1m,
   shutdown_timeout: 4s,
+  memory_per_connection: 4 * batch_size,
 }
 
 pub fn handle_connection(edit connection: Connection, tokens: config.Tokens) {
@@ -76,9 +82,51 @@ fn read_text_line(edit connection: Connection, max_size: Size) -> Text {
 
 fn respond(edit connection: Connection, owner: Str, request: Request) {
   match request {
-    :begin(label) => {
-      id = database.change(rules.no_caller(), (state, tx) => state.begin(owner, label, tx.now))
-      connection.send("OK {id}\n")
+    :begin(label) => upload(edit connection, owner, label)
+    :add(_) | :finish => fail Refusal.bad_request
+  }
+}
+
+// ## Uploading
+
+// Only this connection can add to the upload, so a request whose reply was lost can't be repeated.
+fn upload(edit connection: Connection, owner: Str, label: Label) {
+  id = database.change(rules.no_caller(), (state, tx) => state.begin(owner, label, tx.now))
+  connection.send("OK {id}\n")
+  loop {
+    match read_request(edit connection) {
+      :add(count) => add_page(edit connection, id, count)
+      :finish => break
+      else => fail Refusal.bad_request
+    }
+  }
+
+  database.change(rules.no_caller(), (state, _) => state.finish(id))
+  connection.send("OK\n")
+}
+
+fn add_page(edit connection: Connection, id: BackupId, count: EntryCount) {
+  var entries = List<Entry>()
+  for _ in 0..count {
+    line = read_text_line(edit connection, listing.max_entry_line_size)
+    entries.push(listing.parse_entry(line) else fail Refusal.bad_listing)
+  }
+
+  wanted = database.change(rules.no_caller(), (state, tx) => state.add_page(id, entries, tx.now))
+  connection.send("NEED {wanted.size}\n" + wanted.map(name => Entry.chunk(name).line()).join(""))
+  receive_chunks(edit connection, id, wanted)
+  connection.send("OK\n")
+}
+
+fn receive_chunks(edit connection: Connection, id: BackupId, wanted: [ChunkId]) {
+  var batch = List<Chunk>(), batched_bytes = 0
+  for index, name in wanted {
+    batch.push(chunk.verify(name, connection.read_exact(name.size)) else fail Refusal.bad_chunk)
+    batched_bytes += name.size
+    if batched_bytes >= batch_size or index == wanted.size - 1 {
+      database.change(rules.no_caller(), (state, tx) => state.receive(id, batch, tx.now))
+      batch.clear()
+      batched_bytes = 0
     }
   }
 }
