@@ -12,7 +12,7 @@ pub const max_page_entries = 1_000
 pub type EntryCount = Int where 1 <= it <= max_page_entries
 
 // After `begin`, a connection takes only `add` and `finish`, until it has finished.
-pub type Request = begin(Label) | add(EntryCount) | finish
+pub type Request = begin(Label) | add(EntryCount) | finish | restore(BackupId)
 
 // The server sends one as `ERR name`.
 pub table Refusal | meaning: Str {
@@ -21,6 +21,7 @@ pub table Refusal | meaning: Str {
   bad_listing     | "an entry of the listing is malformed or out of order"
   bad_chunk       | "a chunk's bytes don't match its name"
   missing         | "there's no such backup"
+  unfinished      | "that backup wasn't finished"
   too_many        | "this laptop has too many backups"
   full            | "the server is out of space"
   busy            | "the server is busy, so try again later"
@@ -30,11 +31,14 @@ pub table Refusal | meaning: Str {
 // Returns the token in a connection's first line.
 pub fn parse_login(line: Str) -> Str? { line.strip_prefix("LOGIN ") }
 
+pub fn parse_backup_id(word: Str) -> BackupId? { BackupId.of(try Int.of(try word.to_u64())) }
+
 pub fn parse_request(line: Str) -> Request? {
   match line.split(' ').list() {
     ["BEGIN", label] => :begin(try Label.of(label))
     ["ADD", count] => :add(try EntryCount.of(try count.to_u64()))
     ["FINISH"] => :finish
+    ["RESTORE", id] => :restore(try parse_backup_id(id))
     else => none
   }
 }
@@ -45,4 +49,5 @@ expect parse_request("ADD 1000") == :add(1000)
 test "a malformed request isn't parsed" {
   expect parse_request(each("", "BEGIN", "BEGIN ", "BEGIN a b", "BEGIN a/b", "begin a")) is none
   expect parse_request(each("ADD", "ADD 0", "ADD 1001", "ADD -1", "FINISH 1")) is none
+  expect parse_request(each("RESTORE 0", "RESTORE x", "RESTORE 9223372036854775808")) is none
 }

@@ -56,6 +56,16 @@ fn back_up(connection: Str, owner: Str, pieces: [Str], unknown: [Str]) -> Int {
   id
 }
 
+// How a restore sends one file, made of these pieces.
+fn restored_file(path: Str, pieces: [Str]) -> Text {
+  "FILE 644 {path}\n" + pieces.map(piece => chunk_line(piece) + piece).join("")
+}
+
+// Expects a snapshot that `back_up` made to come back as these pieces.
+fn expect_restore(connection: Str, id: Int, pieces: [Str]) {
+  expect send(connection, "RESTORE {id}\n") == restored_file("a", pieces) + "OK\n"
+}
+
 // ## Connections
 
 test "nothing is done for a caller who hasn't signed in" {
@@ -144,5 +154,45 @@ test "a request that's out of turn is refused" {
     expect_refusal("ann", each("FINISH\n", "ADD 1\nFILE 644 a\n"), "bad_request")
     _ = begin("bo", "bo")
     expect_refusal("bo", "BEGIN again\n", "bad_request")
+  })
+}
+
+// ## Restoring
+
+test "a snapshot of several pages restores after a power failure" {
+  with_server(() => {
+    _ = back_up("bo", "bo", ["red"], unknown: ["red"])
+    id = begin("ann", "ann")
+    expect send("ann", "ADD 1\nFOLDER 700 docs\n") == need([])
+    expect send("ann", add_file("docs/a%20b", ["red", "OK\n"])) == need(["OK\n"])
+    expect send("ann", "OK\n") == "OK\n"
+    expect send("ann", "ADD 1\n{chunk_line("red")}") == need([])
+    expect send("ann", add_file("empty", [])) == need([])
+    expect send("ann", "FINISH\n") == "OK\n"
+
+    power_loss()
+    start([])
+    sign_in("ann again", "ann")
+    expect send("ann again", "RESTORE {id}\n")
+      == "FOLDER 700 docs\n{restored_file("docs/a%20b", ["red", "OK\n", "red"])}FILE 644 empty\nOK\n"
+  })
+}
+
+test "a snapshot of nothing restores as nothing" {
+  with_server(() => {
+    id = begin("ann", "ann")
+    expect send("ann", "FINISH\nRESTORE {id}\n") == "OK\nOK\n"
+  })
+}
+
+test "only its owner can restore a snapshot, and only once it's finished" {
+  with_server(() => {
+    snapshot = back_up("ann", "ann", ["red"], unknown: ["red"])
+    expect_restore("ann", snapshot, ["red"])
+    sign_in("bo", "bo")
+    expect_refusal("bo", "RESTORE {each(snapshot, 99)}\n", "missing")
+
+    upload = begin("uploader", "ann")
+    expect_refusal("ann", "RESTORE {upload}\n", "unfinished")
   })
 }

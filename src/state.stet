@@ -116,3 +116,30 @@ pub fn State.finish(edit self, id: BackupId) {
   if not upload.wanted.is_empty() { fail Refusal.bad_request }
   @backups.put(id, Backup { ..backup, stage: :finished })
 }
+
+// ## Restoring
+
+// Someone else's backup looks the same as one that doesn't exist.
+fn State.backup_of(self, owner: Str, id: BackupId) -> Backup {
+  backup = @backups.get(id) else fail Refusal.missing
+  if backup.owner != owner { fail Refusal.missing }
+  backup
+}
+
+fn State.snapshot_of(self, owner: Str, id: BackupId) -> Backup {
+  backup = @backup_of(owner, id)
+  if backup.stage is not :finished { fail Refusal.unfinished }
+  backup
+}
+
+// Returns a page of a snapshot's listing, or none if the listing ends before it.
+pub fn State.page(self, owner: Str, id: BackupId, number: Size) -> List<Entry>? {
+  if number >= @snapshot_of(owner, id).page_count { return none }
+  (@pages.get((id, number)) else panic("a snapshot has all of its pages")).entries
+}
+
+// Returns the bytes of a chunk that's in one of the snapshot's pages.
+pub fn State.chunk_bytes(self, owner: Str, id: BackupId, chunk: ChunkId) -> List<u8> {
+  _ = @snapshot_of(owner, id)
+  @pool.bytes_of(chunk) else panic("a snapshot holds all of its chunks")
+}

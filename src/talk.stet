@@ -6,6 +6,7 @@ import server/auth_throttle
 import server/config
 import server/listener { Connection }
 import server/rules
+import server/store
 import /share/chunk { Chunk, ChunkId }
 import /share/listing { Entry }
 import /share/protocol { BackupId, EntryCount, Label, Refusal, Request }
@@ -15,6 +16,8 @@ const max_request_size = 512
 
 // Chunks are saved in batches of about this many bytes, which share a sync.
 const batch_size = 4 << 20
+
+const send_size = 64 << 10  // A restore sends about this many bytes at a time, or a larger chunk.
 
 pub const options: listener.Options = listener.Options {
   idle_timeout: 10m,
@@ -83,6 +86,7 @@ fn read_text_line(edit connection: Connection, max_size: Size) -> Text {
 fn respond(edit connection: Connection, owner: Str, request: Request) {
   match request {
     :begin(label) => upload(edit connection, owner, label)
+    :restore(id) => restore(edit connection, owner, id)
     :add(_) | :finish => fail Refusal.bad_request
   }
 }
@@ -129,4 +133,32 @@ fn receive_chunks(edit connection: Connection, id: BackupId, wanted: [ChunkId]) 
       batched_bytes = 0
     }
   }
+}
+
+// ## Restoring
+
+// Each read is of the latest state, so that a slow caller doesn't keep deleted chunks on the disk.
+// If the snapshot is deleted meanwhile, the reply ends with a refusal in place of OK.
+fn restore(edit connection: Connection, owner: Str, id: BackupId) {
+  var number = 0, output = List<u8>()
+  while store.read_state(database.state(), state => state.page(owner, id, number)) is some(page) {
+    for entry in page {
+      output.extend(entry.line())
+      if entry is :chunk(name) {
+        output.append(
+          store.read_state(database.state(), state => state.chunk_bytes(owner, id, name))
+        )
+      }
+
+      if output.size >= send_size {
+        connection.send(output)
+        output.clear()
+      }
+    }
+
+    number += 1
+  }
+
+  output.extend("OK\n")
+  connection.send(output)
 }
