@@ -12,7 +12,13 @@ pub const max_page_entries = 1_000
 pub type EntryCount = Int where 1 <= it <= max_page_entries
 
 // After `begin`, a connection takes only `add` and `finish`, until it has finished.
-pub type Request = begin(Label) | add(EntryCount) | finish | restore(BackupId)
+pub type Request =
+  | begin(Label)
+  | add(EntryCount)
+  | finish
+  | restore(BackupId)
+  | list
+  | delete(BackupId)
 
 // The server sends one as `ERR name`.
 pub table Refusal | meaning: Str {
@@ -39,6 +45,8 @@ pub fn parse_request(line: Str) -> Request? {
     ["ADD", count] => :add(try EntryCount.of(try count.to_u64()))
     ["FINISH"] => :finish
     ["RESTORE", id] => :restore(try parse_backup_id(id))
+    ["LIST"] => :list
+    ["DELETE", id] => :delete(try parse_backup_id(id))
     else => none
   }
 }

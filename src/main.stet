@@ -8,6 +8,7 @@ import server/listener
 import server/saved_state
 import server/saved_state_disk
 import ./state { database }
+import ./sweeper
 import ./talk
 
 // Stores backups for the laptops in TOKENS, which is a list such as ann:TOKEN,bo:TOKEN.
@@ -24,6 +25,7 @@ fn serve(address: net.Address, tokens: config.Tokens) {
     port => Console.line("listening on {address.line_with_port(port)}"),
     connection => talk.handle_connection(edit connection, tokens),
     talk.send_goodbye,
+    background: sweeper.run,
   )
   if not has_listened { tasks.quit(1) }
 }

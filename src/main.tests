@@ -1,5 +1,5 @@
 // These tests run the real main on a simulated network, disk and clock.
-import server/scenarios { checkpoint, power_loss, send_sigterm, start, write_bytes }
+import server/scenarios { checkpoint, power_loss, send_sigterm, start, wait, write_bytes }
 import /share/chunk { ChunkId }
 
 with scenarios
@@ -64,6 +64,17 @@ fn restored_file(path: Str, pieces: [Str]) -> Text {
 // Expects a snapshot that `back_up` made to come back as these pieces.
 fn expect_restore(connection: Str, id: Int, pieces: [Str]) {
   expect send(connection, "RESTORE {id}\n") == restored_file("a", pieces) + "OK\n"
+}
+
+// Returns the bytes that the server stores, and "ID KIND SIZE FREES" for each of the owner's
+// backups.
+fn list(connection: Str) -> (Int, List<Text>) {
+  reply = send(connection, "LIST\n")
+  rows = reply.lines().map(line => line.split(' ').list())
+  ["OK", count, stored] = rows[0] else panic("LIST was refused")
+  expect count.to_int() == rows.size - 1
+  backups = rows[1..].map(words => "{words[0]} {words[1]} {words[3]} {words[4]}")
+  (stored.to_int() else panic("no total"), backups)
 }
 
 // ## Connections
@@ -194,5 +205,79 @@ test "only its owner can restore a snapshot, and only once it's finished" {
 
     upload = begin("uploader", "ann")
     expect_refusal("ann", "RESTORE {upload}\n", "unfinished")
+  })
+}
+
+// ## Deleting
+
+test "a deletion frees what was promised, and leaves what others use" {
+  with_server(() => {
+    _ = back_up("monday", "ann", ["red", "green", "green"], unknown: ["red", "green"])
+    _ = back_up("ann", "ann", ["red", "blue"], unknown: ["blue"])
+    expect list("ann") == (12, ["1 snapshot 13 5", "2 snapshot 7 4"])
+
+    expect send("ann", "DELETE 1\n") == "OK 5\n"
+    expect list("ann") == (7, ["2 snapshot 7 7"])
+    expect_restore("ann", 2, ["red", "blue"])
+    expect_refusal("ann", "{each("RESTORE", "DELETE")} 1\n", "missing")
+    _ = back_up("bo", "bo", ["red", "green"], unknown: ["green"])
+  })
+}
+
+test "a line of LIST also says when the backup began, and its label" {
+  with_server(() => {
+    _ = back_up("ann", "ann", ["red"], unknown: ["red"])
+    reply = send("ann", "LIST\n")
+    expect reply.starts_with("OK 1 3\n1 snapshot 2027-03-01T09:0")
+    expect reply.ends_with("Z 3 3 home\n")
+  })
+}
+
+test "an open upload keeps a chunk that it was told not to send" {
+  with_server(() => {
+    _ = back_up("ann", "ann", ["red", "green"], unknown: ["red", "green"])
+    upload = begin("bo", "bo")
+    expect send("bo", add_file("a", ["red", "blue"])) == need(["blue"])
+
+    expect send("ann", "DELETE 1\n") == "OK 5\n"
+    expect list("ann") == (3, [])
+
+    expect send("bo", "blueFINISH\n") == "OK\nOK\n"
+    expect_restore("bo", upload, ["red", "blue"])
+  })
+}
+
+test "deleting an open upload frees its chunks, and stops it" {
+  with_server(() => {
+    _ = begin("uploader", "ann")
+    expect send("uploader", add_file("a", ["red"]) + "red") == need(["red"]) + "OK\n"
+    expect send("uploader", add_file("b", ["blue"])) == need(["blue"])
+
+    sign_in("ann", "ann")
+    expect list("ann") == (3, ["1 upload 7 3"])
+    expect send("ann", "DELETE 1\n") == "OK 3\n"
+    expect_refusal("uploader", "blue", "missing")
+    expect list("ann") == (0, [])
+  })
+}
+
+test "only its owner can see or delete a snapshot" {
+  with_server(() => {
+    _ = back_up("ann", "ann", ["red"], unknown: ["red"])
+    sign_in("bo", "bo")
+    expect list("bo") == (3, [])
+    expect_refusal("bo", "DELETE 1\n", "missing")
+    expect_restore("ann", 1, ["red"])
+  })
+}
+
+test "space is reclaimed without another request, even after a restart" {
+  with_server(() => {
+    _ = back_up("ann", "ann", ["red"], unknown: ["red"])
+    expect send("ann", "DELETE 1\n") == "OK 3\n"
+    power_loss()
+    start([])
+    wait(10s)
+    _ = back_up("bo", "bo", ["red"], unknown: ["red"])
   })
 }

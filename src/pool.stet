@@ -16,6 +16,7 @@ pub type Pool {
   usage: store.Table<ChunkId, Usage, store.OnDisk> = store.Table(),
   // The size of the chunks that only this backup holds. There's no row if that's 0.
   own_totals: store.Table<BackupId, Int> = store.Table(),
+  pub readonly stored_bytes: Int = 0,
 }
 
 pub Pool is store.Tables
@@ -53,6 +54,7 @@ pub fn Pool.store(edit self, chunk: Chunk, backup: BackupId) {
   @holds.put((chunk.id, backup), Hold {})
   @usage.put(chunk.id, :only(backup, chunk.id.size))
   @add_own_bytes(backup, chunk.id.size)
+  @stored_bytes += chunk.id.size
 }
 
 // Ends the backup's hold on a chunk, if it has one, and reclaims the chunk if that was the last.
@@ -65,6 +67,7 @@ pub fn Pool.release(edit self, chunk: ChunkId, backup: BackupId) {
       @bodies.remove(chunk)
       @usage.remove(chunk)
       @add_own_bytes(holder, -size)
+      @stored_bytes -= size
     }
     :shared(2) => {
       [(_, holder)] = @holds.all().under(chunk).keys() else panic("one of two holds is left")

@@ -27,13 +27,15 @@ test "a pool agrees with a plain list of each piece's holders" (steps: List<Step
       }
     }
 
-    var own_bytes = List.filled(5, 0)
+    var own_bytes = List.filled(5, 0), stored_bytes = 0
     for piece in 0..3 {
       sent = chunk_of(piece)
       expect pool.bytes_of(sent.id) == if holders[piece].is_empty() { none } else { sent.bytes }
+      if not holders[piece].is_empty() { stored_bytes += sent.bytes.size }
       if holders[piece].keys() is [holder] { own_bytes[holder] += sent.bytes.size }
     }
 
+    expect pool.stored_bytes == stored_bytes
     for backup in 1..=4 { expect pool.own_bytes(backup) == own_bytes[backup] }
   }
 }

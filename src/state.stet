@@ -38,6 +38,8 @@ pub type State {
   next_id: BackupId = 1,
   backups: store.Table<BackupId, Backup, store.InMemory, BackupIndexes> = store.Table(),
   pages: store.Table<(BackupId, Int), Page, store.OnDisk> = store.Table(),
+  // The deleted backups that still hold chunks, and how many pages each has left.
+  deleted: store.Table<BackupId, Int> = store.Table(),
   pool: Pool = Pool(),
 }
 
@@ -142,4 +144,47 @@ pub fn State.page(self, owner: Str, id: BackupId, number: Size) -> List<Entry>? 
 pub fn State.chunk_bytes(self, owner: Str, id: BackupId, chunk: ChunkId) -> List<u8> {
   _ = @snapshot_of(owner, id)
   @pool.bytes_of(chunk) else panic("a snapshot holds all of its chunks")
+}
+
+// ## Deleting
+
+// While a deleted backup still holds chunks, they look shared to the others that use them, whose
+// figures would then be too low. So `report` and `delete` return none until that's over.
+pub fn State.is_reclaiming(self) -> Bool { @deleted.size() > 0 }
+
+pub data Listed { id: BackupId, backup: Backup, own_bytes: Int }
+pub data Report { backups: List<Listed>, stored_bytes: Int }
+
+// Returns the owner's backups, oldest first, with the space that deleting each would free.
+pub fn State.report(self, owner: Str) -> Report? {
+  if @is_reclaiming() { return none }
+
+  var backups = List<Listed>()
+  for (id, backup) in @backups.all_with_key(it => it.owner, owner).to_list() {
+    backups.push(Listed { id, backup, own_bytes: @pool.own_bytes(id) })
+  }
+
+  Report { backups, stored_bytes: @pool.stored_bytes }
+}
+
+// Deletes a snapshot or an upload, and returns the space that `reclaim_page` will free.
+pub fn State.delete(edit self, owner: Str, id: BackupId) -> Int? {
+  backup = @backup_of(owner, id)
+  if @is_reclaiming() { return none }
+
+  @backups.remove(id)
+  @deleted.put(id, backup.page_count)
+  @pool.own_bytes(id)
+}
+
+// Releases the chunks in the last page of a deleted backup, if there is one.
+pub fn State.reclaim_page(edit self) {
+  [(id, page_count)] = @deleted.all().limit(1).to_list() else return
+  if page_count > 0 {
+    page = @pages.get((id, page_count - 1)) else panic("pages are removed from the end")
+    for chunk in listing.chunks_in(page.entries) { @pool.release(chunk, id) }
+    @pages.remove((id, page_count - 1))
+  }
+
+  if page_count > 1 { @deleted.put(id, page_count - 1) } else { @deleted.remove(id) }
 }

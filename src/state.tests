@@ -31,3 +31,26 @@ test "one laptop can't use up another's quota of backups" {
   expect state.begin("ann", "home", now) fails Refusal.too_many
   expect state.begin("bo", "home", now) == max_backups_per_owner + 1
 }
+
+test "no figure is given until a deleted backup has released all of its chunks" {
+  var state = State {}
+  for id in 1..=2 {
+    expect state.begin("ann", "home", now) == id
+    for piece in ["one", "three"] {
+      if state.add_page(id, file_of(piece, [piece]), now).size == 1 {
+        state.receive(id, [chunk_of(piece)], now)
+      }
+    }
+
+    state.finish(id)
+  }
+
+  expect state.delete("ann", 1) == 0
+  for _ in 0..2 {
+    expect state.report("ann") is none
+    expect state.delete("ann", 2) is none
+    state.reclaim_page()
+  }
+
+  expect state.delete("ann", 2) == 8
+}

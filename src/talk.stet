@@ -2,6 +2,7 @@
 // connection, since the rest of the request may still be on its way.
 import error
 import net
+import time
 import server/auth_throttle
 import server/config
 import server/listener { Connection }
@@ -10,7 +11,8 @@ import server/store
 import /share/chunk { Chunk, ChunkId }
 import /share/listing { Entry }
 import /share/protocol { BackupId, EntryCount, Label, Refusal, Request }
-import ./state { database }
+import ./state { database, Listed, Report }
+import ./sweeper
 
 const max_request_size = 512
 
@@ -87,6 +89,8 @@ fn respond(edit connection: Connection, owner: Str, request: Request) {
   match request {
     :begin(label) => upload(edit connection, owner, label)
     :restore(id) => restore(edit connection, owner, id)
+    :list => connection.send(report_text(report(owner)))
+    :delete(id) => connection.send("OK {delete(owner, id)}\n")
     :add(_) | :finish => fail Refusal.bad_request
   }
 }
@@ -161,4 +165,36 @@ fn restore(edit connection: Connection, owner: Str, id: BackupId) {
 
   output.extend("OK\n")
   connection.send(output)
+}
+
+// ## Listing and deleting
+
+fn report(owner: Str) -> Report {
+  loop {
+    if database.state().report(owner) is some(found) { return found }
+    sweeper.finish_reclaiming()
+  }
+}
+
+fn report_text(found: Report) -> Text {
+  var text = "OK {found.backups.size} {found.stored_bytes}\n"
+  for Listed { id, backup, own_bytes } in found.backups {
+    kind = if backup.stage is :finished { "snapshot" } else { "upload" }
+    text.add("{id} {kind} {time.format(backup.started)} {backup.size} {own_bytes} {backup.label}\n")
+  }
+
+  text
+}
+
+// Returns the bytes that only this backup used.
+fn delete(owner: Str, id: BackupId) -> Int {
+  loop {
+    outcome = database.change(rules.no_caller(), (state, tx) => {
+      tx.allow_when_full()
+      state.delete(owner, id)
+    })
+
+    if outcome is some(freed) { return freed }
+    sweeper.finish_reclaiming()
+  }
 }

@@ -1,0 +1,26 @@
+// The work that goes on between requests.
+import tasks
+import server/rules
+import ./state { database }
+
+const period = 5s
+
+// Runs until the server stops. It also picks up a deletion that a crash interrupted.
+pub fn run() {
+  while tasks.sleep(period) is :woke {
+    finish_reclaiming() catch e {
+      if not tasks.is_canceled() { Log.line("can't reclaim space for now: {e}") }
+    }
+  }
+}
+
+// Returns once every deleted backup has released its chunks. Each page is a change of its own, so
+// that uploads go on meanwhile. Any number of tasks may do this at once.
+pub fn finish_reclaiming() {
+  while database.state().is_reclaiming() {
+    database.change(rules.no_caller(), (state, tx) => {
+      tx.allow_when_full()
+      state.reclaim_page()
+    })
+  }
+}
