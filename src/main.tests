@@ -1,5 +1,7 @@
 // These tests run the real main on a simulated network, disk and clock.
-import server/scenarios { checkpoint, power_loss, send_sigterm, start, wait, write_bytes }
+import server/scenarios {
+  checkpoint, close, day, move_clock, power_loss, send_sigterm, start, wait, write_bytes,
+}
 import /share/chunk { ChunkId }
 
 with scenarios
@@ -279,5 +281,43 @@ test "space is reclaimed without another request, even after a restart" {
     start([])
     wait(10s)
     _ = back_up("bo", "bo", ["red"], unknown: ["red"])
+  })
+}
+
+// ## Abandoned uploads
+
+test "an interrupted upload's chunks are kept for a day, and a snapshot's for good" {
+  with_server(() => {
+    _ = begin("dropped", "ann")
+    expect send("dropped", add_file("a", ["red", "green"])) == need(["red", "green"])
+    expect send("dropped", "redgreen") == "OK\n"
+    close("dropped")
+
+    move_clock(23h)
+    wait(10s)
+    _ = back_up("ann", "ann", ["red"], unknown: [])
+    expect list("ann") == (8, ["1 upload 8 5", "2 snapshot 3 0"])
+
+    move_clock(each(1h, day * 4000))
+    wait(10s)
+    expect list("ann") == (3, ["2 snapshot 3 3"])
+    expect_restore("ann", 2, ["red"])
+  })
+}
+
+test "an upload that keeps sending doesn't expire" {
+  with_server(() => {
+    id = begin("ann", "ann")
+    for (request, reply) in [
+      (add_file("a", ["red"]), need(["red"])),
+      ("red", "OK\n"),
+      ("FINISH\n", "OK\n"),
+    ] {
+      move_clock(23h)
+      wait(10s)
+      expect send("ann", request) == reply
+    }
+
+    expect_restore("ann", id, ["red"])
   })
 }

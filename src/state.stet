@@ -8,6 +8,10 @@ import ./pool { Pool }
 
 pub const max_backups_per_owner = 10_000
 
+// How long an upload lasts after its latest page or chunk. A laptop that lost its connection can
+// start again in that time, and isn't asked for what it already sent.
+pub const upload_lifetime = 24h
+
 pub data Upload {
   last_active: Moment,
   position: Position = :start,
@@ -28,10 +32,13 @@ pub data Backup {
 // A listing is saved in the pieces that it was sent in, so that no change is large.
 data Page { entries: List<Entry> }
 
-data BackupIndexes { owner: store.Index<Text> }
+data BackupIndexes { owner: store.Index<Text>, last_active: store.Index<Moment> }
 
 BackupIndexes is store.Indexes<BackupId, Backup> {
-  fn add_keys(edit self, _id: BackupId, backup: Backup) { @owner.add(backup.owner) }
+  fn add_keys(edit self, _id: BackupId, backup: Backup) {
+    @owner.add(backup.owner)
+    if backup.stage is :uploading(upload) { @last_active.add(upload.last_active) }
+  }
 }
 
 pub type State {
@@ -169,12 +176,26 @@ pub fn State.report(self, owner: Str) -> Report? {
 
 // Deletes a snapshot or an upload, and returns the space that `reclaim_page` will free.
 pub fn State.delete(edit self, owner: Str, id: BackupId) -> Int? {
-  backup = @backup_of(owner, id)
+  _ = @backup_of(owner, id)
   if @is_reclaiming() { return none }
 
+  @discard(id)
+  @pool.own_bytes(id)
+}
+
+// Returns the upload that has been silent longest, if that's too long.
+pub fn State.abandoned_upload(self, now: Moment) -> BackupId? {
+  @backups.all_by(it => it.last_active).through(now - upload_lifetime).limit(1).keys().first()
+}
+
+pub fn State.delete_abandoned_upload(edit self, now: Moment) {
+  if @abandoned_upload(now) is some(id) { @discard(id) }
+}
+
+fn State.discard(edit self, id: BackupId) {
+  backup = @backups.get(id) else panic("the caller found this backup")
   @backups.remove(id)
   @deleted.put(id, backup.page_count)
-  @pool.own_bytes(id)
 }
 
 // Releases the chunks in the last page of a deleted backup, if there is one.

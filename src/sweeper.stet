@@ -8,9 +8,21 @@ const period = 5s
 // Runs until the server stops. It also picks up a deletion that a crash interrupted.
 pub fn run() {
   while tasks.sleep(period) is :woke {
-    finish_reclaiming() catch e {
+    sweep() catch e {
       if not tasks.is_canceled() { Log.line("can't reclaim space for now: {e}") }
     }
+  }
+}
+
+fn sweep() {
+  finish_reclaiming()
+  while database.state().abandoned_upload(Clock.now()) is not none {
+    database.change(rules.no_caller(), (state, tx) => {
+      tx.allow_when_full()
+      state.delete_abandoned_upload(tx.now)
+    })
+
+    finish_reclaiming()
   }
 }
 
