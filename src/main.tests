@@ -1,6 +1,7 @@
 // These tests run the real main on a simulated network, disk and clock.
 import server/scenarios {
-  checkpoint, close, day, move_clock, power_loss, send_sigterm, start, wait, write_bytes,
+  checkpoint, close, day, move_clock, power_loss, send_sigterm, set_disk_fault, start, wait,
+  write_bytes,
 }
 import /share/chunk { ChunkId }
 
@@ -319,5 +320,129 @@ test "an upload that keeps sending doesn't expire" {
     }
 
     expect_restore("ann", id, ["red"])
+  })
+}
+
+// ## Races and failures
+
+test "an upload that races the deletion of its chunk's only snapshot still restores" {
+  with_server(() => {
+    _ = back_up("ann", "ann", ["red", "green"], unknown: ["red", "green"])
+    upload = begin("bo", "bo")
+    delay = each(0s, 1s)
+    (deletion, request) = simulate(only: [], () => {
+      // LIST makes the server reclaim the space at once.
+      tasks.all(
+        () => send("ann", "DELETE 1\nLIST\n"),
+        () => {
+          wait(delay)
+          send("bo", add_file("a", ["red"]))
+        },
+      )
+    })
+
+    if request == need(["red"]) {
+      expect deletion.starts_with("OK 8\n")
+      expect send("bo", "red") == "OK\n"
+    } else {
+      expect request == need([])
+      expect deletion.starts_with("OK 5\n") or deletion.starts_with("OK 8\n")
+    }
+
+    expect send("bo", "FINISH\n") == "OK\n"
+    expect_restore("bo", upload, ["red"])
+    expect list("bo") == (3, ["2 snapshot 3 3"])
+  })
+}
+
+test "two uploads that send the same new chunk at once share it" {
+  with_server(() => {
+    owners = ["ann", "bo"]
+    for owner in owners {
+      _ = begin(owner, owner)
+      expect send(owner, add_file("a", ["red"])) == need(["red"])
+    }
+
+    replies = simulate(only: [], () => tasks.map(owners, owner => send(owner, "redFINISH\n")))
+    expect replies == ["OK\nOK\n", "OK\nOK\n"]
+    expect list("ann") == (3, ["1 snapshot 3 0"])
+    expect send("ann", "DELETE 1\n") == "OK 0\n"
+    expect list("bo") == (3, ["2 snapshot 3 3"])
+    expect_restore("bo", 2, ["red"])
+  })
+}
+
+test "when two snapshots are deleted at once, just one is credited with what they shared" {
+  with_server(() => {
+    _ = back_up("ann", "ann", ["red", "green"], unknown: ["red", "green"])
+    _ = back_up("bo", "bo", ["red", "blue"], unknown: ["blue"])
+    replies = simulate(only: [], () => {
+      tasks.all(() => send("ann", "DELETE 1\n"), () => send("bo", "DELETE 2\n"))
+    })
+
+    expect replies == ("OK 5\n", "OK 7\n") or replies == ("OK 8\n", "OK 4\n")
+    expect list("ann") == (0, [])
+  })
+}
+
+test "a restore whose snapshot is deleted partway through doesn't end with OK" {
+  with_server(() => {
+    pieces = ["a", "b", "c"].map(letter => letter.repeat(100_000))
+    id = back_up("ann", "ann", pieces.map(piece => piece[..]), pieces.map(piece => piece[..]))
+    sign_in("slow", "ann")
+    var reply = write_bytes("slow", "RESTORE {id}\n", 0s).bytes().utf8_lossy()
+    wait(1s)  // The server sends until the connection is full.
+    expect send("ann", "DELETE {id}\n") == "OK 300000\n"
+    expect list("ann") == (0, [])
+    reply.add(send("slow", ""))
+    expect reply == restored_file("a", [pieces[0]]) + "ERR missing\n"
+  })
+}
+
+// `simulate` tries a crash, a power loss, a full disk and a failed sync at each write in turn.
+test "whatever fails, a snapshot is whole or unfinished, and a confirmed one is kept" {
+  with_server(() => {
+    _ = back_up("bo", "bo", ["red"], unknown: ["red"])
+    id = begin("uploader", "ann")
+    reply = simulate(() => send("uploader", add_file("a", ["red", "blue"]) + "blueFINISH\n"))
+
+    sign_in("ann", "ann")
+    restored = send("ann", "RESTORE {id}\n")
+    was_confirmed = reply == need(["blue"]) + "OK\nOK\n"
+    is_whole = restored == restored_file("a", ["red", "blue"]) + "OK\n"
+    expect is_whole or (restored == "ERR unfinished\n" and not was_confirmed)
+  })
+}
+
+test "whatever fails, a deletion frees all that it promised or nothing, and no more" {
+  with_server(() => {
+    _ = begin("deleter", "ann")
+    expect send("deleter", add_file("a", ["red"]) + "red") == need(["red"]) + "OK\n"
+    expect send("deleter", add_file("b", ["green"]) + "green") == need(["green"]) + "OK\n"
+    expect send("deleter", add_file("c", ["blue"]) + "blue") == need(["blue"]) + "OK\n"
+    expect send("deleter", "FINISH\n") == "OK\n"
+    kept = back_up("keeper", "ann", ["green"], unknown: [])
+    reply = simulate(() => send("deleter", "DELETE 1\nLIST\n"))
+
+    sign_in("ann", "ann")
+    after = list("ann")
+    was_deleted = after == (5, ["2 snapshot 5 5"])
+    was_kept = after == (12, ["1 snapshot 12 7", "2 snapshot 5 0"])
+    expect was_deleted or (was_kept and not reply.starts_with("OK"))
+    expect_restore("ann", kept, ["green"])
+  })
+}
+
+test "a full disk refuses an upload, but not a restore" {
+  with_server(() => {
+    id = back_up("ann", "ann", ["red"], unknown: ["red"])
+    _ = begin("bo", "bo")
+    set_disk_fault(:full)
+    expect_refusal("bo", add_file("a", ["blue"]), "full")
+    expect_restore("ann", id, ["red"])
+
+    set_disk_fault(:ok)
+    wait(10s)
+    _ = back_up("bo again", "bo", ["blue"], unknown: ["blue"])
   })
 }
