@@ -1,3 +1,5 @@
+import sim
+
 const now = Moment.epoch()
 
 fn chunk_of(text: Str) -> Chunk {
@@ -53,4 +55,92 @@ test "no figure is given until a deleted backup has released all of its chunks" 
   }
 
   expect state.delete("ann", 2) == 8
+}
+
+// ## A model
+
+// The sizes are powers of two, so a total shows which pieces it counted.
+const all_pieces: List<Text> = ["a", "bb", "cccc", "dddddddd"]
+
+// What a laptop knows about one of its backups.
+type ModelBackup {
+  id: BackupId,
+  listing: List<Text> = [],
+  owed: List<Text> = [],  // It was asked for these, and hasn't sent them yet.
+  is_finished: Bool = false,
+}
+
+fn ModelBackup.uses(self, piece: Str) -> Bool { @listing.has(piece) and not @owed.has(piece) }
+
+fn stored_bytes(backups: [ModelBackup]) -> Int {
+  all_pieces.filter(piece => backups.any(backup => backup.uses(piece))).sum(piece => piece.size)
+}
+
+// The space that deleting a backup frees is what's stored with it, less what's stored without it.
+fn freed_by(backups: [ModelBackup], id: BackupId) -> Int {
+  stored_bytes(backups) - stored_bytes(backups.filter(backup => backup.id != id))
+}
+
+fn restored_pieces(state: State, id: BackupId) -> List<Text> {
+  var restored = List<Text>(), number = 0
+  while state.page("ann", id, number) is some(page) {
+    for name in listing.chunks_in(page) {
+      restored.push(state.chunk_bytes("ann", id, name).utf8_lossy())
+    }
+
+    number += 1
+  }
+
+  restored
+}
+
+// Takes an upload's next step: it sends a piece that it owes, lists two more, or finishes.
+fn continue_upload(edit state: State, edit backups: List<ModelBackup>, index: Size) {
+  in_use = all_pieces.filter(piece => backups.any(backup => backup.uses(piece)))
+  edit backup = backups[index]
+  if backup.owed.pop() is some(piece) {
+    state.receive(backup.id, [chunk_of(piece)], now)
+  } else if Sim.below(3) == 0 {
+    state.finish(backup.id)
+    backup.is_finished = true
+  } else {
+    listed = [sim.one_of(all_pieces), sim.one_of(all_pieces)]
+    path = backup.listing.size.zero_pad(4)
+    wanted = state.add_page(backup.id, file_of(path, [listed[0], listed[1]]), now)
+    backup.listing.extend(listed)
+    backup.owed = all_pieces.filter(piece => wanted.has(ChunkId.of(piece)))
+    expect wanted.size == backup.owed.size
+    expect backup.owed.all(piece => listed.has(piece) and not in_use.has(piece))
+  }
+}
+
+test "uploads, deletions and reclaiming agree with a model, however they're interleaved" {
+  simulate(() => {
+    var state = State {}, backups = List<ModelBackup>()
+    for _ in 0..150 {
+      index = Sim.below(4)
+      if Sim.below(6) == 0 {
+        state.reclaim_page()
+      } else if index >= backups.size {
+        backups.push(ModelBackup { id: state.begin("ann", "home", now) })
+      } else if Sim.below(6) == 0 {
+        if state.delete("ann", backups[index].id) is some(freed) {
+          expect freed == freed_by(backups, backups[index].id)
+          _ = backups.remove(index)
+        }
+      } else if not backups[index].is_finished {
+        continue_upload(edit state, edit backups, index)
+      }
+
+      for backup in backups {
+        if backup.is_finished { expect restored_pieces(state, backup.id) == backup.listing }
+      }
+
+      if state.report("ann") is some(report) {
+        expect report.stored_bytes == stored_bytes(backups)
+        expect report.backups.map(listed => (listed.id, listed.own_bytes))
+          == backups.map(backup => (backup.id, freed_by(backups, backup.id)))
+      }
+    }
+  })
 }
