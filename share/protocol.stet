@@ -21,7 +21,7 @@ pub type Request =
   | delete(BackupId)
 
 // The server sends one as `ERR name`.
-pub table Refusal | meaning: Str {
+pub table Refusal | meaning: LogLine {
   bad_request     | "the server didn't understand the request"
   denied          | "the token is wrong"
   bad_listing     | "an entry of the listing is malformed or out of order"

@@ -1,9 +1,10 @@
 // These tests run the real main on a simulated network, disk and clock.
 import server/scenarios {
-  checkpoint, close, day, move_clock, power_loss, send_sigterm, set_disk_fault, start, wait,
-  write_bytes,
+  CommandResult, checkpoint, close, day, host, move_clock, power_loss, send_sigterm, set_disk_fault,
+  start, wait, write_bytes,
 }
 import /share/chunk { ChunkId }
+import ./client/main as client
 
 with scenarios
 
@@ -11,7 +12,12 @@ fn token_of(owner: Str) -> Text { "0123456789abcdef-{owner}" }
 
 fn with_server(scenario: fn()) {
   tokens = "TOKENS=ann:{token_of("ann")},bo:{token_of("bo")}"
-  scenarios.run(main, settings: ["--listen", "127.0.0.1:8090", "--data", "data", tokens], scenario)
+  scenarios.run(
+    main,
+    settings: ["--listen", "0.0.0.0:8090", "--data", "data", tokens],
+    other_programs: _ => client.main(),
+    scenario,
+  )
 }
 
 // Sends text on the named connection, which stays open, and returns the reply.
@@ -444,5 +450,33 @@ test "a full disk refuses an upload, but not a restore" {
     set_disk_fault(:ok)
     wait(10s)
     _ = back_up("bo again", "bo", ["blue"], unknown: ["blue"])
+  })
+}
+
+// ## The client
+
+// Runs the client on the owner's own machine.
+fn run_client(owner: Str, command: Str) -> CommandResult {
+  arguments = "BACKUP_TOKEN={token_of(owner)} --server server:8090 {command}"
+  host(owner).run_command(arguments, program: "client")
+}
+
+test "a second laptop sends only what the first didn't have" {
+  with_server(() => {
+    host("ann").write_file("home/a.txt", "shared")
+    host("ann").write_file("home/a/copy.txt", "shared")
+    expect run_client("ann", "backup home home").stdout == "snapshot 1: 2 files, 12 bytes, 6 sent\n"
+
+    host("bo").write_file("home/renamed.txt", "shared")
+    host("bo").write_file("home/notes.txt", "mine")
+    expect run_client("bo", "backup home home").stdout == "snapshot 2: 2 files, 10 bytes, 4 sent\n"
+  })
+}
+
+test "the client says why it was refused" {
+  with_server(() => {
+    host("eve").write_file("home/a.txt", "mine")
+    result = run_client("eve", "backup home home")
+    expect (result.exit_code, result.stderr) == (1, "error: the token is wrong\n")
   })
 }

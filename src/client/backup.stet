@@ -1,0 +1,125 @@
+// Makes a snapshot of a folder.
+import file_details
+import io
+import system
+import /share/chunk { ChunkId }
+import /share/listing { Entry, Item, TreePath }
+import /share/protocol { Label, max_page_entries }
+import ./cutter
+import ./session { bad_reply, Session }
+
+// A page's chunks stay in memory until the server has said which it needs. So each file is read
+// just once, and can't change between being listed and being sent.
+const max_page_bytes = 32 << 20
+
+pub data Summary {
+  id: Int,
+  files: Int = 0,
+  size: Int = 0,
+  sent_bytes: Int = 0,
+  warnings: Int = 0,  // how many things were left out, or changed while they were read
+}
+
+unique type Upload {
+  session: Session,
+  summary: Summary,
+  page: List<Entry> = [],
+  page_chunks: Map<ChunkId, List<u8>> = Map(),
+  page_bytes: Int = 0,
+}
+
+pub fn run(take session: Session, label: Label, top: io.Folder) -> Summary {
+  names = top.list_names()
+  session.send("BEGIN {label}\n")
+  id = session.read_number("OK")
+
+  var upload = Upload { session, summary: Summary { id } }
+  upload.add_all(top, "", names)
+  upload.send_page()
+  upload.session.send("FINISH\n")
+  upload.session.read_ok()
+  upload.summary
+}
+
+// ## Walking the tree
+
+type Opened = file(Item, io.File) | folder(Item, names: List<Text>)
+
+fn open(top: io.Folder, path: Str) -> Opened {
+  tree_path = TreePath.of(system.raw_name_bytes(path)) else fail top.error(path, :too_large)
+  metadata = file_details.metadata_in(top, path) else fail top.error(path, :missing)
+  item = Item { path: tree_path, mode: metadata.mode & 0o777 }
+  match metadata.kind {
+    :file => :file(item, top.open(path))
+    :folder => :folder(item, top.list_names(path))
+    else => fail top.error(path, :not_file)
+  }
+}
+
+// Something that can't be opened is left out, so that it doesn't cost the user the whole backup.
+fn Upload.add_all(edit self, top: io.Folder, prefix: Str, names: [Text]) {
+  for name in names.sorted_by(name => system.raw_name_bytes(name)) {
+    path = prefix + name
+    opened = open(top, path) catch e {
+      @warn("left out {e}")
+      continue
+    }
+
+    match opened {
+      :file(item, file) => @add_file(item, file)
+      :folder(item, inner_names) => {
+        @add(:folder(item))
+        @add_all(top, "{path}/", inner_names)
+      }
+    }
+  }
+}
+
+fn Upload.add_file(edit self, item: Item, file: io.File) {
+  before = file.stat()
+  @add(:file(item))
+  @summary.files += 1
+  cutter.cut_file(file, bytes => {
+    id = ChunkId.of(bytes)
+    @page_chunks[id] = copy bytes
+    @page_bytes += id.size
+    @summary.size += id.size
+    @add(:chunk(id))
+  })
+
+  if file.stat() != before { @warn("{file.name} changed while it was read") }
+}
+
+fn Upload.warn(edit self, message: Str) {
+  io.print_error("client: {message}")
+  @summary.warnings += 1
+}
+
+// ## Sending
+
+fn Upload.add(edit self, take entry: Entry) {
+  @page.push(entry)
+  if @page.size == max_page_entries or @page_bytes >= max_page_bytes { @send_page() }
+}
+
+fn Upload.send_page(edit self) {
+  if @page.is_empty() { return }
+  @session.send("ADD {@page.size}\n" + @page.map(entry => entry.line()).join(""))
+
+  // The server doesn't read while it writes, so take its whole request before sending anything.
+  var wanted = List<ChunkId>()
+  for _ in 0..@session.read_number("NEED") {
+    some(:chunk(id)) = listing.parse_entry(@session.read_line()) else fail bad_reply()
+    wanted.push(id)
+  }
+
+  for id in wanted {
+    @session.send(@page_chunks.get(id) else fail bad_reply())
+    @summary.sent_bytes += id.size
+  }
+
+  @session.read_ok()
+  @page.clear()
+  @page_chunks.clear()
+  @page_bytes = 0
+}
