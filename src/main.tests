@@ -1,7 +1,7 @@
 // These tests run the real main on a simulated network, disk and clock.
 import server/scenarios {
-  CommandResult, checkpoint, close, day, host, move_clock, power_loss, send_sigterm, set_disk_fault,
-  start, wait, write_bytes,
+  CommandResult, checkpoint, close, day, host, listen_at, move_clock, power_loss, read_file,
+  run_command, send_sigterm, set_disk_fault, start, wait, write_bytes,
 }
 import /share/chunk { ChunkId }
 import ./client/main as client
@@ -478,5 +478,65 @@ test "the client says why it was refused" {
     host("eve").write_file("home/a.txt", "mine")
     result = run_client("eve", "backup home home")
     expect (result.exit_code, result.stderr) == (1, "error: the token is wrong\n")
+  })
+}
+
+test "the client lists, deletes and restores" {
+  with_server(() => {
+    laptop = host("ann")
+    laptop.write_file("home/a/old.txt", "old")
+    laptop.write_file("home/a-z.txt", "kept")
+    laptop.write_file("home/empty", "")
+    expect run_client("ann", "backup monday home").exit_code == 0
+    laptop.write_file("home/a/old.txt", "newer")
+    expect run_client("ann", "backup tuesday home").exit_code == 0
+
+    expect run_client("ann", "list").stdout.lines().map(line => line.words().get(4) else "")
+      == ["FREES", "3", "5", "bytes"]
+    expect run_client("ann", "delete 1").stdout == "freed 3 bytes\n"
+
+    expect run_client("ann", "restore 2 --into copy").exit_code == 0
+    expect laptop.read_file("copy/a/old.txt") == "newer"
+    expect laptop.read_file("copy/a-z.txt") == "kept"
+    expect laptop.read_file("copy/empty") == ""
+    expect run_client("ann", "restore 1 --into gone").stderr == "error: there's no such backup\n"
+  })
+}
+
+test "a restore doesn't overwrite a folder" {
+  with_server(() => {
+    host("ann").write_file("home/a.txt", "old")
+    expect run_client("ann", "backup home home").exit_code == 0
+    host("ann").write_file("home/a.txt", "new")
+    expect run_client("ann", "restore 1 --into home").exit_code == 1
+    expect host("ann").read_file("home/a.txt") == "new"
+  })
+}
+
+test "the client restores nothing from a reply that's damaged or cut short" {
+  with_server(() => {
+    whole = restored_file("a", ["red"])
+    (reply, is_good) = each(
+      (whole + "OK\n", true),
+      (whole.replace("red", "rod") + "OK\n", false),
+      (whole + "ERR missing\n", false),
+      (whole + whole + "OK\n", false),
+      (whole + "FILE 644 ../b\nOK\n", false),
+      (whole, false),
+    )
+
+    listen_at("impostor", 9000)
+    command = "BACKUP_TOKEN=x --server 127.0.0.1:9000 restore 1 --into copy"
+    (result, _) = tasks.all(
+      () => run_command(command, program: "client"),
+      () => {
+        expect send("impostor", "") == "LOGIN x\n"
+        expect send("impostor", "OK\n") == "RESTORE 1\n"
+        _ = send("impostor", reply)
+        close("impostor")
+      },
+    )
+    expect result.exit_code == if is_good { 0 } else { 1 }
+    expect read_file("copy/a") == if is_good { "red" } else { none }
   })
 }

@@ -2,12 +2,21 @@
 import cli
 import io
 import settings
-import /share/protocol { Label }
+import unicode
+import /share/protocol { BackupId, Label }
 import ./backup
-import ./session { Session }
+import ./restore
+import ./session { bad_reply, Session }
+
+data Destination {
+  into: cli.File,  // the folder to create
+}
 
 type Command =
   | backup(label: Label, folder: cli.File)  // make a snapshot of a folder
+  | list  // show the backups, and the space that deleting each would free
+  | restore(id: BackupId, Destination)  // restore a snapshot into a new folder
+  | delete(id: BackupId)  // delete a snapshot or an upload
 
 // Keeps snapshots on a backup server. It signs in with the token in BACKUP_TOKEN.
 data Options {
@@ -26,11 +35,35 @@ fn back_up(take server: Session, label: Label, folder: Path) -> u8 {
   if summary.warnings > 0 { exit_with_warnings } else { 0 }
 }
 
+fn list(edit server: Session) {
+  server.send("LIST\n")
+  header = server.read_line()
+  ["OK", count, stored_bytes] = header.split(' ').list() else fail bad_reply()
+
+  var rows: List<List<Text>> = [["ID", "KIND", "STARTED", "BYTES", "FREES", "LABEL"]]
+  for _ in 0..session.parse_number(count) {
+    rows.push(server.read_line().split(' ').map(word => Text(word)))
+  }
+
+  Console.print(unicode.format_table(rows, [:right, :left, :left, :right, :right]).trim_end())
+  Console.print("the server stores {session.parse_number(stored_bytes)} bytes for all laptops")
+}
+
+fn delete(edit server: Session, id: BackupId) {
+  server.send("DELETE {id}\n")
+  Console.print("freed {server.read_number("OK")} bytes")
+}
+
 pub fn main() -> u8 {
   options = cli.read<Options>("client") catch e { return cli.report(e) }
   token = settings.secret("BACKUP_TOKEN") else return io.report(2, "client: set BACKUP_TOKEN")
   var server = session.open(options.server, token)
   match options.command {
-    :backup(label, folder) => back_up(server, label, folder.path())
+    :backup(label, folder) => return back_up(server, label, folder.path())
+    :list => list(edit server)
+    :restore(id, destination) => restore.run(edit server, id, destination.into.path())
+    :delete(id) => delete(edit server, id)
   }
+
+  0
 }
