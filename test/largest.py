@@ -1,0 +1,94 @@
+#!/usr/bin/env python3
+"""Sends the largest pages that the protocol allows, from several laptops at once, to a server
+that has 512 MB of memory."""
+import hashlib
+import os
+import socket
+import subprocess
+from concurrent.futures import ThreadPoolExecutor
+
+PAGE_ENTRIES = 1000
+CHUNK_SIZE = 256 << 10
+PATH_SIZE = 4096
+TOKEN = "0123456789abcdef"
+PORT = int(os.environ["PORT"])
+FILLER = os.urandom(CHUNK_SIZE - 8)
+
+
+class Laptop:
+    def __init__(self):
+        self.stream = socket.create_connection(("127.0.0.1", PORT), timeout=120).makefile("rwb")
+        assert self.ask(f"LOGIN {TOKEN}") == "OK"
+
+    def read_line(self):
+        self.stream.flush()
+        return self.stream.readline().decode().rstrip("\n")
+
+    def ask(self, *lines):
+        self.stream.write("".join(f"{line}\n" for line in lines).encode())
+        return self.read_line()
+
+    def back_up(self, page, numbers):
+        """`numbers` has the number of the chunk that each CHUNK line names."""
+        backup = int(self.ask("BEGIN largest").removeprefix("OK "))
+        count = int(self.ask(f"ADD {len(page)}", *page).removeprefix("NEED "))
+        for line in [self.read_line() for _ in range(count)]:
+            self.stream.write(chunk(numbers[line]))
+        assert self.read_line() == "OK"
+        assert self.ask("FINISH") == "OK"
+        return backup
+
+    def check_restore(self, backup, page, numbers):
+        line = self.ask(f"RESTORE {backup}")
+        for expected in page:
+            assert line == expected
+            if line in numbers:
+                assert self.stream.read(CHUNK_SIZE) == chunk(numbers[line])
+            line = self.read_line()
+        assert line == "OK"
+
+
+def chunk(number):
+    return number.to_bytes(8, "big") + FILLER
+
+
+def round_trip(page, numbers):
+    laptop = Laptop()
+    backup = laptop.back_up(page, numbers)
+    laptop.check_restore(backup, page, numbers)
+    return backup
+
+
+def large_chunks(first, count):
+    numbers = {
+        f"CHUNK {hashlib.sha256(chunk(number)).hexdigest()} {CHUNK_SIZE}": number
+        for number in range(first, first + count)
+    }
+    return round_trip(["FILE 644 large", *numbers], numbers)
+
+
+def long_paths():
+    padding = "%FF" * (PATH_SIZE - 4)
+    return round_trip([f"FILE 644 {number:04}{padding}" for number in range(PAGE_ENTRIES)], {})
+
+
+server = subprocess.Popen(
+    [os.environ["PROGRAM"], "--listen", f"127.0.0.1:{PORT}", "--data", "data"],
+    env={**os.environ, "TOKENS": f"ann:{TOKEN}", "STET_MEMORY": str(512 << 20)},
+    stdout=subprocess.PIPE,
+)
+try:
+    assert server.stdout.readline().startswith(b"listening")
+    with ThreadPoolExecutor(12) as pool:
+        jobs = [pool.submit(large_chunks, 0, PAGE_ENTRIES - 1)]
+        jobs += [pool.submit(large_chunks, 950 + 20 * laptop, 60) for laptop in range(8)]
+        jobs += [pool.submit(long_paths) for _ in range(3)]
+        backups = [job.result() for job in jobs]
+        freed = pool.map(lambda backup: Laptop().ask(f"DELETE {backup}"), backups)
+
+        # Chunks 0 to 1149 were stored, and just one deletion is credited with each.
+        assert sum(int(reply.removeprefix("OK ")) for reply in freed) == 1150 * CHUNK_SIZE
+    assert Laptop().ask("LIST") == "OK 0 0"
+finally:
+    server.kill()
+    server.wait()
