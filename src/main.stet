@@ -17,6 +17,10 @@ data Options is cli.Cli {
   data: cli.File,       // the folder that holds the backups
 }
 
+// The store erases what's left of deleted rows by rewriting all of its files, three times in this
+// period. Its default of a day is far too often for an office's backups.
+const store_options = saved_state.Options { erase_within: 24h * 90 }
+
 fn serve(address: net.Address, tokens: config.Tokens) {
   has_listened = listener.serve(
     address.host,
@@ -34,7 +38,7 @@ fn main() {
   system.private_file_modes()  // so that this machine's other users can't read what it saves
   options = cli.read<Options>("server")
   tokens = config.tokens_from_env("TOKENS")
-  with saved_state.Store = saved_state_disk.open_in(database, options.data.path()) {
+  with saved_state.Store = saved_state_disk.open_in(database, options.data.path(), store_options) {
     database.upkeep().run(() => serve(options.listen, tokens))
   }
 }
