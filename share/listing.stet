@@ -20,6 +20,8 @@ pub data Item { path: TreePath, mode: Mode }
 pub type Entry = folder(Item) | file(Item) | chunk(ChunkId)
 
 pub fn chunks_in(entries: [Entry]) -> List<ChunkId> {
+  claim every id: ChunkId { result.has(id) == entries.has(:chunk(id)) }
+
   entries.filter_map(entry => if entry is :chunk(id) { id } else { none })
 }
 

@@ -49,6 +49,7 @@ spec fn size_if_only(usage: Usage, backup: BackupId) -> Int {
 }
 
 pub spec fn Pool.is_valid(self) -> Bool {
+  opaque
   bodies_match_names = every chunk: ChunkId {
     if @bodies.row(chunk) is some(body) { chunk.matches(body.bytes) }
   }

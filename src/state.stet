@@ -1,4 +1,6 @@
 // The saved state. A backup is an upload while it's open, and a snapshot once it's finished.
+part state_rules
+
 import server/saved_state
 import server/store
 import /share/chunk { Chunk, ChunkId }
@@ -26,7 +28,7 @@ pub data Backup {
   started: Moment,
   stage: Stage,
   size: Int = 0,  // The size of its files, with any repeats.
-  page_count: Int = 0,
+  page_count: Size = 0,
 }
 
 // A listing is saved in the pieces that it was sent in, so that no change is large.
@@ -46,7 +48,7 @@ pub type State {
   backups: store.Table<BackupId, Backup, store.InMemory, BackupIndexes> = store.Table(),
   pages: store.Table<(BackupId, Int), Page, store.OnDisk> = store.Table(),
   // The deleted backups that still hold chunks, and how many pages each has left.
-  deleted: store.Table<BackupId, Int> = store.Table(),
+  deleted: store.Table<BackupId, Size> = store.Table(),
   pool: Pool = Pool(),
 }
 
@@ -55,12 +57,19 @@ pub State is store.Tables
 pub const database = saved_state.Database<State>.new()
 
 pub State is saved_state.Stored {
-  fn rules(_before: State, _after: State, edit _tx: saved_state.Tx) {}
+  // This is proved of every change that the server makes, so nothing is left to run.
+  fn rules(before: State, after: State, edit tx: saved_state.Tx) {
+    if not tx.skips_proof {
+      proved require if before.is_valid() { after.is_valid() and after.keeps_backups_of(before) }
+    }
+  }
 }
 
 // ## Uploading
 
 pub fn State.begin(edit self, owner: Str, label: Label, now: Moment) -> BackupId {
+  claim if succeeds { @is_safe_after(old self) }
+
   if @backups.count_by(it => it.owner, owner) >= max_backups_per_owner { fail Refusal.too_many }
 
   id = @next_id
@@ -84,16 +93,24 @@ fn State.open_upload(self, id: BackupId) -> (Backup, Upload) {
 // Adds to an upload's listing, and returns the chunks that it has to send, each once. It holds the
 // others from this change on, so they can't be reclaimed after it was told not to send them.
 pub fn State.add_page(edit self, id: BackupId, entries: [Entry], now: Moment) -> List<ChunkId> {
+  claim if succeeds { @is_safe_after(old self) }
+  claim if succeeds {
+    @pages.row((id, (old self).page_count(id)))?.entries == entries
+  }
+
+  // It asks for exactly the listed chunks that aren't stored.
+  claim if succeeds and (old self).is_valid() {
+    every chunk: ChunkId {
+      result.has(chunk) == (entries.has(:chunk(chunk)) and not (old @pool).is_stored(chunk))
+    }
+  }
+
   (backup, upload) = @open_upload(id)
   if not upload.wanted.is_empty() { fail Refusal.bad_request }
   position = upload.position.after(entries) else fail Refusal.bad_listing
 
   chunks = listing.chunks_in(entries)
-  var wanted = List<ChunkId>()
-  for chunk in chunks {
-    if not @pool.hold(chunk, id) { wanted.push_unique(chunk) }
-  }
-
+  wanted = hold_known(edit @pool, chunks, id)
   @pages.put((id, backup.page_count), Page { entries: copy entries })
   @backups.put(id, Backup {
     ..backup,
@@ -102,13 +119,74 @@ pub fn State.add_page(edit self, id: BackupId, entries: [Entry], now: Moment) ->
     page_count: backup.page_count + 1,
   })
 
+  prove if (old self).has_all_pages() and (old self).has_valid_ids() {
+    every other: BackupId, number: Int, chunk: ChunkId {
+      if (old self).page_lists(other, number, chunk) { @page_lists(other, number, chunk) }
+    }
+  }
+
+  prove every chunk in chunks { @page_lists(id, (old self).page_count(id), chunk) }
   wanted
 }
 
+// Has the backup hold those chunks that are stored, and returns the others.
+fn hold_known(edit pool: Pool, chunks: [ChunkId], id: BackupId) -> List<ChunkId> {
+  claim if (old pool).is_valid() { pool.is_valid() }
+  claim if (old pool).is_valid() {
+    every chunk: ChunkId {
+      result.has(chunk) == (chunks.has(chunk) and not (old pool).is_stored(chunk))
+    }
+  }
+
+  claim if (old pool).is_valid() {
+    every chunk: ChunkId, holder: BackupId {
+      pool.is_held(chunk, holder)
+        == ((old pool).is_held(chunk, holder)
+          or (holder == id and chunks.has(chunk) and (old pool).is_stored(chunk)))
+    }
+  }
+
+  var unknown = List<ChunkId>()
+  for done, name in chunks {
+    invariant if (old pool).is_valid() { pool.is_valid() }
+    invariant every chunk: ChunkId { pool.is_stored(chunk) == (old pool).is_stored(chunk) }
+    invariant if (old pool).is_valid() {
+      every chunk: ChunkId {
+        unknown.has(chunk) == (chunks[..done].has(chunk) and not (old pool).is_stored(chunk))
+      }
+    }
+
+    invariant if (old pool).is_valid() {
+      every chunk: ChunkId, holder: BackupId {
+        pool.is_held(chunk, holder)
+          == ((old pool).is_held(chunk, holder)
+            or (holder == id and chunks[..done].has(chunk) and (old pool).is_stored(chunk)))
+      }
+    }
+
+    if not pool.hold(name, id) { unknown.push_unique(name) }
+  }
+
+  unknown
+}
+
 pub fn State.receive(edit self, id: BackupId, chunks: [Chunk], now: Moment) {
+  claim if succeeds { @is_safe_after(old self) }
+
   (backup, upload) = @open_upload(id)
   var wanted = copy upload.wanted
   for chunk in chunks {
+    invariant if (old @pool).is_valid() { @pool.is_valid() }
+    invariant every name: ChunkId {
+      if wanted.has(name) { upload.wanted.has(name) }
+    }
+
+    invariant every name: ChunkId, holder: BackupId {
+      @pool.is_held(name, holder)
+        == ((old @pool).is_held(name, holder)
+          or (holder == id and upload.wanted.has(name) and not wanted.has(name)))
+    }
+
     if not wanted.has(chunk.id) { fail Refusal.bad_chunk }
     @pool.store(chunk, id)
     wanted.retain(other => other != chunk.id)
@@ -121,6 +199,8 @@ pub fn State.receive(edit self, id: BackupId, chunks: [Chunk], now: Moment) {
 }
 
 pub fn State.finish(edit self, id: BackupId) {
+  claim if succeeds { @is_safe_after(old self) }
+
   (backup, upload) = @open_upload(id)
   if not upload.wanted.is_empty() { fail Refusal.bad_request }
   @backups.put(id, Backup { ..backup, stage: :finished })
@@ -143,12 +223,18 @@ fn State.snapshot_of(self, owner: Str, id: BackupId) -> Backup {
 
 // Returns a page of a snapshot's listing, or none if the listing ends before it.
 pub fn State.page(self, owner: Str, id: BackupId, number: Size) -> List<Entry>? {
+  claim succeeds == @may_restore(owner, id)
+  claim if succeeds and @is_valid() { result == @pages.row((id, number))?.entries }
+
   if number >= @snapshot_of(owner, id).page_count { return none }
   (@pages.get((id, number)) else panic("a snapshot has all of its pages")).entries
 }
 
 // Returns the bytes of a chunk that's in one of the snapshot's pages.
 pub fn State.chunk_bytes(self, owner: Str, id: BackupId, chunk: ChunkId) -> List<u8> {
+  claim succeeds == @may_restore(owner, id)
+  claim if succeeds and @is_valid() { chunk.matches(result) }
+
   _ = @snapshot_of(owner, id)
   @pool.bytes_of(chunk) else panic("a snapshot holds all of its chunks")
 }
@@ -164,6 +250,13 @@ pub data Report { backups: List<Listed>, stored_bytes: Int }
 
 // Returns the owner's backups, oldest first, with the space that deleting each would free.
 pub fn State.report(self, owner: Str) -> Report? {
+  claim (result is none) == @is_reclaiming()
+  claim if result is some(report) {
+    every listed in report.backups {
+      @is_owner(owner, listed.id) and listed.own_bytes == @pool.own_bytes(listed.id)
+    }
+  }
+
   if @is_reclaiming() { return none }
 
   var backups = List<Listed>()
@@ -176,6 +269,18 @@ pub fn State.report(self, owner: Str) -> Report? {
 
 // Deletes a snapshot or an upload, and returns the space that `reclaim_page` will free.
 pub fn State.delete(edit self, owner: Str, id: BackupId) -> Int? {
+  claim succeeds == (old self).is_owner(owner, id)
+  claim if succeeds and (old self).is_valid() { @is_valid() and @keeps_backups_of(old self) }
+  claim every other: BackupId {
+    if other != id { identical(@backups.row(other), (old @backups).row(other)) }
+  }
+
+  // The answer is the backup's own bytes, and no other deletion is under way to disturb that.
+  claim if succeeds { (result is none) == (old self).is_reclaiming() }
+  claim if succeeds and result is some(freed) {
+    freed == (old @pool).own_bytes(id) and identical(@pool, old @pool) and @is_only_reclaiming(id)
+  }
+
   _ = @backup_of(owner, id)
   if @is_reclaiming() { return none }
 
@@ -185,14 +290,20 @@ pub fn State.delete(edit self, owner: Str, id: BackupId) -> Int? {
 
 // Returns the upload that has been silent longest, if that's too long.
 pub fn State.abandoned_upload(self, now: Moment) -> BackupId? {
+  claim if result is some(id) { @backups.row(id)?.stage is some(:uploading(_)) }
+
   @backups.all_by(it => it.last_active).through(now - upload_lifetime).limit(1).keys().first()
 }
 
 pub fn State.delete_abandoned_upload(edit self, now: Moment) {
+  claim @is_safe_after(old self)
+
   if @abandoned_upload(now) is some(id) { @discard(id) }
 }
 
 fn State.discard(edit self, id: BackupId) {
+  claim if (old self).is_valid() { @is_valid() and @keeps_backups_of(old self) }
+
   backup = @backups.get(id) else panic("the caller found this backup")
   @backups.remove(id)
   @deleted.put(id, backup.page_count)
@@ -200,12 +311,58 @@ fn State.discard(edit self, id: BackupId) {
 
 // Releases the chunks in the last page of a deleted backup, if there is one.
 pub fn State.reclaim_page(edit self) {
+  claim @is_safe_after(old self)
+
+  // Each step frees as much as it takes off the deleted backup's own bytes, and the last leaves it
+  // none. So the steps together free what `delete` promised.
+  claim every id: BackupId {
+    if (old self).is_valid() and (old self).is_only_reclaiming(id) {
+      @pool.stored_bytes - @pool.own_bytes(id) == old @pool.stored_bytes - (old @pool).own_bytes(id)
+        and if @deleted.row(id) is none {
+          @pool.own_bytes(id) == 0
+        } else {
+          @page_count(id) < (old self).page_count(id)
+        }
+    }
+  }
+
   [(id, page_count)] = @deleted.all().limit(1).to_list() else return
   if page_count > 0 {
     page = @pages.get((id, page_count - 1)) else panic("pages are removed from the end")
-    for chunk in listing.chunks_in(page.entries) { @pool.release(chunk, id) }
+    release_all(edit @pool, listing.chunks_in(page.entries), id)
     @pages.remove((id, page_count - 1))
   }
 
   if page_count > 1 { @deleted.put(id, page_count - 1) } else { @deleted.remove(id) }
+  prove if (old self).is_valid() { @is_valid() }
+  prove if (old self).is_valid() and page_count <= 1 { @pool.own_bytes(id) == 0 } by {
+    prove every chunk: ChunkId { not @pool.is_held(chunk, id) }
+    pool.nothing_held_is_nothing_owned(@pool, id)
+  }
+}
+
+fn release_all(edit pool: Pool, chunks: [ChunkId], id: BackupId) {
+  claim if (old pool).is_valid() { pool.is_valid() }
+  claim if (old pool).is_valid() {
+    pool.stored_bytes - pool.own_bytes(id) == old pool.stored_bytes - (old pool).own_bytes(id)
+  }
+
+  claim every chunk: ChunkId, holder: BackupId {
+    pool.is_held(chunk, holder)
+      == ((old pool).is_held(chunk, holder) and not (holder == id and chunks.has(chunk)))
+  }
+
+  for done, name in chunks {
+    invariant if (old pool).is_valid() { pool.is_valid() }
+    invariant if (old pool).is_valid() {
+      pool.stored_bytes - pool.own_bytes(id) == old pool.stored_bytes - (old pool).own_bytes(id)
+    }
+
+    invariant every chunk: ChunkId, holder: BackupId {
+      pool.is_held(chunk, holder)
+        == ((old pool).is_held(chunk, holder) and not (holder == id and chunks[..done].has(chunk)))
+    }
+
+    pool.release(name, id)
+  }
 }

@@ -1,0 +1,112 @@
+// What always holds of the saved state, in terms that only proofs use.
+part of state
+
+spec fn State.page_count(self, id: BackupId) -> Int {
+  @backups.row(id)?.page_count else @deleted.row(id) else 0
+}
+
+spec fn State.page_lists(self, id: BackupId, number: Int, chunk: ChunkId) -> Bool {
+  @pages.row((id, number)) is some(page) and page.entries.has(:chunk(chunk))
+}
+
+spec fn State.lists(self, id: BackupId, chunk: ChunkId) -> Bool {
+  any number: Int { @page_lists(id, number, chunk) }
+}
+
+// Whether the backup is an upload that was asked for this chunk, and hasn't sent it yet.
+spec fn State.owes(self, id: BackupId, chunk: ChunkId) -> Bool {
+  @backups.row(id) is some(backup)
+    and backup.stage is :uploading(upload)
+    and upload.wanted.has(chunk)
+}
+
+spec fn State.has_valid_ids(self) -> Bool {
+  every id: BackupId {
+    (@backups.row(id) is none or @deleted.row(id) is none)
+      and if id >= @next_id { @backups.row(id) is none and @deleted.row(id) is none }
+  }
+}
+
+spec fn State.has_all_pages(self) -> Bool {
+  every id: BackupId, number: Int {
+    (@pages.row((id, number)) is not none) == (0 <= number < @page_count(id))
+  }
+}
+
+spec fn State.holds_what_it_lists(self) -> Bool {
+  every id: BackupId, number: Int, chunk: ChunkId {
+    if @backups.row(id) is not none and @page_lists(id, number, chunk) {
+      @pool.is_held(chunk, id) != @owes(id, chunk)
+    }
+  }
+}
+
+spec fn State.lists_what_it_holds(self) -> Bool {
+  every id: BackupId, chunk: ChunkId {
+    if @pool.is_held(chunk, id) or @owes(id, chunk) { @lists(id, chunk) }
+  }
+}
+
+spec fn State.is_valid(self) -> Bool {
+  @pool.is_valid()
+    and @has_valid_ids()
+    and @has_all_pages()
+    and @holds_what_it_lists()
+    and @lists_what_it_holds()
+}
+
+// Until a backup is deleted, its pages never change, and nor does anything about a snapshot.
+spec fn State.keeps_backups_of(self, before: State) -> Bool {
+  every id: BackupId {
+    if before.backups.row(id) is some(was) and @backups.row(id) is some(backup) {
+      backup.owner == was.owner
+        and (was.stage is not :finished or identical(backup, was))
+        and every number in 0..was.page_count {
+          identical(@pages.row((id, number)), before.pages.row((id, number)))
+        }
+    }
+  }
+}
+
+// What every change but a deletion has to do.
+spec fn State.is_safe_after(self, before: State) -> Bool {
+  keeps_snapshots = every id: BackupId {
+    if before.backups.row(id)?.stage is some(:finished) { @backups.row(id) is not none }
+  }
+
+  if before.is_valid() {
+    @is_valid() and @keeps_backups_of(before) and keeps_snapshots
+  }
+}
+
+spec fn State.is_owner(self, owner: Str, id: BackupId) -> Bool {
+  @backups.row(id) is some(backup) and backup.owner == owner
+}
+
+spec fn State.may_restore(self, owner: Str, id: BackupId) -> Bool {
+  @is_owner(owner, id) and @backups.row(id)?.stage is some(:finished)
+}
+
+spec fn State.is_only_reclaiming(self, id: BackupId) -> Bool {
+  every other: BackupId { (@deleted.row(other) is not none) == (other == id) }
+}
+
+// ## What follows
+
+pub proof fn new_state_is_valid() { claim State {}.is_valid() }
+
+// No snapshot or open upload is ever without a chunk that it listed, unless it has yet to send it.
+pub proof fn no_chunk_is_lost(state: State, id: BackupId, chunk: ChunkId) {
+  require state.is_valid(), state.backups.row(id) is not none
+  claim if state.lists(id, chunk) and not state.owes(id, chunk) { state.pool.is_stored(chunk) }
+
+  pool.stored_exactly_while_held(state.pool, chunk)
+}
+
+// Once reclaiming is over, a chunk's holders are just the backups that use it. With
+// `pool.own_bytes_are_exact`, that makes each promise the size of the chunks that only one uses.
+pub proof fn holders_are_users(state: State, id: BackupId, chunk: ChunkId) {
+  require state.is_valid(), not state.is_reclaiming()
+  claim state.pool.is_held(chunk, id)
+    == (state.backups.row(id) is not none and state.lists(id, chunk) and not state.owes(id, chunk))
+}
