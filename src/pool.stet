@@ -71,9 +71,6 @@ pub spec fn Pool.is_valid(self) -> Bool {
 pub proof fn stored_exactly_while_held(pool: Pool, chunk: ChunkId) {
   require pool.is_valid()
   claim pool.is_stored(chunk) == any backup: BackupId { pool.is_held(chunk, backup) }
-
-  prove pool.has_right_usage(chunk)
-  prove if pool.usage.row(chunk) is some(:shared) { pool.has_other_holder(chunk, 1) }
 }
 
 // A stored chunk adds its size to a backup's own bytes if that backup alone holds it, and otherwise
@@ -86,17 +83,11 @@ pub proof fn own_bytes_are_exact(pool: Pool, backup: BackupId, chunk: ChunkId) {
     is_its_own = pool.is_held(chunk, backup) and not pool.has_other_holder(chunk, backup)
     size_if_only(usage, backup) == if is_its_own { chunk.size } else { 0 }
   }
-
-  prove pool.has_right_usage(chunk)
 }
 
 pub proof fn nothing_held_is_nothing_owned(pool: Pool, backup: BackupId) {
   require pool.is_valid(), every chunk: ChunkId { not pool.is_held(chunk, backup) }
   claim pool.own_bytes(backup) == 0
-
-  prove every chunk: ChunkId {
-    if pool.usage.row(chunk) is some(usage) { size_if_only(usage, backup) == 0 }
-  }
 
   sum_of_zeros(pool.usage, backup)
 }
@@ -111,8 +102,6 @@ proof fn sum_of_zeros(rows: store.Table<ChunkId, Usage, store.OnDisk>, backup: B
   prove every entry in rows.contents().entry_list() {
     identical(rows.row(entry.key), some(entry.value))
   }
-
-  prove every entry in rows.contents().entry_list() { size_if_only(entry.value, backup) == 0 }
 
   unfold rows.sum(usage => size_if_only(usage, backup)) 3
 }
@@ -166,17 +155,11 @@ pub fn Pool.store(edit self, chunk: Chunk, backup: BackupId) {
 
   if @hold(chunk.id, backup) { return }
 
-  spec before = self
   @bodies.put(chunk.id, Body { bytes: chunk.bytes })
   @holds.put((chunk.id, backup), Hold {})
   @usage.put(chunk.id, :only(backup, chunk.id.size))
   @add_own_bytes(backup, chunk.id.size)
   @stored_bytes += chunk.id.size
-
-  prove if (old self).is_valid() { @has_right_usage(chunk.id) }
-  prove every other: ChunkId {
-    if other != chunk.id and before.has_right_usage(other) { @has_right_usage(other) }
-  }
 }
 
 // Ends the backup's hold on a chunk, if it has one, and reclaims the chunk if that was the last.

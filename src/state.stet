@@ -125,7 +125,6 @@ pub fn State.add_page(edit self, id: BackupId, entries: [Entry], now: Moment) ->
     }
   }
 
-  prove every chunk in chunks { @page_lists(id, (old self).page_count(id), chunk) }
   wanted
 }
 
@@ -147,23 +146,7 @@ fn hold_known(edit pool: Pool, chunks: [ChunkId], id: BackupId) -> List<ChunkId>
   }
 
   var unknown = List<ChunkId>()
-  for done, name in chunks {
-    invariant if (old pool).is_valid() { pool.is_valid() }
-    invariant every chunk: ChunkId { pool.is_stored(chunk) == (old pool).is_stored(chunk) }
-    invariant if (old pool).is_valid() {
-      every chunk: ChunkId {
-        unknown.has(chunk) == (chunks[..done].has(chunk) and not (old pool).is_stored(chunk))
-      }
-    }
-
-    invariant if (old pool).is_valid() {
-      every chunk: ChunkId, holder: BackupId {
-        pool.is_held(chunk, holder)
-          == ((old pool).is_held(chunk, holder)
-            or (holder == id and chunks[..done].has(chunk) and (old pool).is_stored(chunk)))
-      }
-    }
-
+  for name in chunks {
     if not pool.hold(name, id) { unknown.push_unique(name) }
   }
 
@@ -176,7 +159,6 @@ pub fn State.receive(edit self, id: BackupId, chunks: [Chunk], now: Moment) {
   (backup, upload) = @open_upload(id)
   var wanted = copy upload.wanted
   for chunk in chunks {
-    invariant if (old @pool).is_valid() { @pool.is_valid() }
     invariant every name: ChunkId {
       if wanted.has(name) { upload.wanted.has(name) }
     }
@@ -352,17 +334,5 @@ fn release_all(edit pool: Pool, chunks: [ChunkId], id: BackupId) {
       == ((old pool).is_held(chunk, holder) and not (holder == id and chunks.has(chunk)))
   }
 
-  for done, name in chunks {
-    invariant if (old pool).is_valid() { pool.is_valid() }
-    invariant if (old pool).is_valid() {
-      pool.stored_bytes - pool.own_bytes(id) == old pool.stored_bytes - (old pool).own_bytes(id)
-    }
-
-    invariant every chunk: ChunkId, holder: BackupId {
-      pool.is_held(chunk, holder)
-        == ((old pool).is_held(chunk, holder) and not (holder == id and chunks[..done].has(chunk)))
-    }
-
-    pool.release(name, id)
-  }
+  for name in chunks { pool.release(name, id) }
 }

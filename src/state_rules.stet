@@ -100,6 +100,7 @@ pub proof fn no_chunk_is_lost(state: State, id: BackupId, chunk: ChunkId) {
   require state.is_valid(), state.backups.row(id) is not none
   claim if state.lists(id, chunk) and not state.owes(id, chunk) { state.pool.is_stored(chunk) }
 
+  // The backup holds the chunk, and a chunk that's held is stored.
   pool.stored_exactly_while_held(state.pool, chunk)
 }
 
