@@ -2,7 +2,6 @@
 // bytes, so the cuts move along with the data when bytes are inserted or removed.
 //
 // Careful: after any change to where the cuts fall, every laptop would send everything again.
-import arrays
 import io
 import sha256
 import /share/chunk { max_chunk_size }
@@ -16,8 +15,8 @@ const window_size = 64
 const pattern_bits = 15
 
 // A random-looking number for each value of a byte.
-const gear: [u64; 256] =
-  arrays.filled_by(byte => sha256.sha256([u8(byte)]).be64(0) else panic("a hash has 32 bytes"))
+const gear: List<u64> =
+  List.filled_by(256, byte => sha256.sha256([u8(byte)]).be64(0) else panic("a hash has 32 bytes"))
 
 // Returns the size of the first chunk of `bytes`, which has to be all that's left of the file or at
 // least `max_chunk_size` of it.
