@@ -280,7 +280,10 @@ pub fn State.abandoned_upload(self, now: Moment) -> BackupId? {
 pub fn State.delete_abandoned_upload(edit self, now: Moment) {
   claim @is_safe_after(old self)
 
-  if @abandoned_upload(now) is some(id) { @discard(id) }
+  // It waits its turn, so that it can't disturb what another deletion promised.
+  claim if (old self).is_reclaiming() { identical(self, old self) }
+
+  if not @is_reclaiming() and @abandoned_upload(now) is some(id) { @discard(id) }
 }
 
 fn State.discard(edit self, id: BackupId) {

@@ -57,6 +57,20 @@ test "no figure is given until a deleted backup has released all of its chunks" 
   expect state.delete("ann", 2) == 8
 }
 
+test "an abandoned upload isn't deleted during another deletion" {
+  var state = State {}
+  for id in 1..=2 { expect state.begin("ann", "home", now) == id }
+  later = now + upload_lifetime
+
+  expect state.delete("ann", 2) == 0
+  state.delete_abandoned_upload(later)
+  expect state.abandoned_upload(later) == 1
+
+  state.reclaim_page()
+  state.delete_abandoned_upload(later)
+  expect state.abandoned_upload(later) is none
+}
+
 // ## A model
 
 // The sizes are powers of two, so a total shows which pieces it counted.
