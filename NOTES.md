@@ -12,3 +12,16 @@
 4. I'm never asked for a chunk that the server already has.
 5. Nobody can put wrong bytes under a chunk's name.
 6. Nobody else can list, restore or delete my snapshots.
+
+## Other rules
+- Space is counted in the chunks' own bytes, without listings or the store's overhead. The store's files shrink a little later, as it merges them, and traces of deleted data can stay in them for 90 days.
+- An open upload counts as a user of the chunks that it has sent or was told not to send, so it can lower what deleting a snapshot frees. It's listed, and can be deleted, like a snapshot.
+- A promise is for the moment that it's made. `DELETE` replies with the figure as of the deletion.
+- While a deletion's space is being reclaimed, `LIST` and `DELETE` wait, so that their figures are exact. Uploads and restores don't.
+- Only the connection that began an upload can add to it. An upload that has saved nothing for 24 hours is deleted.
+- If a snapshot is deleted while it's being restored, the restore may end with `ERR missing`. One that ends with `OK` is whole.
+- Someone else's backup is refused as `missing`, but every laptop can see the total that the server stores.
+- A laptop may have 10,000 backups. There's no quota on bytes, so one laptop can fill the disk.
+- A label has 1 to 100 letters, digits, dots, underscores or hyphens, and needn't be unique.
+- A connection is closed after 10 minutes of silence between requests, or a minute inside one.
+- The client restores only into a folder that doesn't exist yet.
