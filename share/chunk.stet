@@ -1,5 +1,4 @@
 // A chunk is a piece of a file, and is named by its contents.
-import arrays
 import codec
 import sha256
 
@@ -26,7 +25,10 @@ pub fn ChunkId.text(self) -> Text { "{codec.hex(@hash)} {@size}" }
 pub fn parse_id(hash: Str, size: Str) -> ChunkId? {
   digest = try codec.from_hex(hash)
   if digest.size != 32 { return none }
-  ChunkId { hash: arrays.filled_by(i => digest[i]), size: try ChunkSize.of(try size.to_u64()) }
+
+  var array: [u8; 32] = [0; 32]
+  for at, byte in digest { array[at] = byte }
+  ChunkId { hash: array, size: try ChunkSize.of(try size.to_u64()) }
 }
 
 // Bytes that have been checked against their name.
