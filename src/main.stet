@@ -11,6 +11,9 @@ import ./state { database }
 import ./sweeper
 import ./talk
 
+// Each of these two claims which backups its changes may drop, and nothing else makes a change.
+claim never uses saved_state.Database.change except [talk.handle_connection, sweeper.run]
+
 // Stores backups for the laptops in TOKENS, which is a list such as ann:TOKEN,bo:TOKEN.
 data Options is cli.Cli {
   listen: net.Address,  // where laptops connect

@@ -60,7 +60,8 @@ pub State is saved_state.Stored {
   // This is proved of every change that the server makes, so nothing is left to run.
   fn rules(before: State, after: State, edit tx: saved_state.Tx) {
     if not tx.skips_proof {
-      proved require if before.is_valid() { after.is_valid() and after.keeps_backups_of(before) }
+      proved require after.is_sound_after(before)
+      proved require after.keeps_time(before, tx.now)
     }
   }
 }
@@ -68,7 +69,13 @@ pub State is saved_state.Stored {
 // ## Uploading
 
 pub fn State.begin(edit self, owner: Str, label: Label, now: Moment) -> BackupId {
-  claim if succeeds { @is_safe_after(old self) }
+  claim if succeeds {
+    @is_sound_after(old self) and @changes_only(old self, result)
+  }
+
+  claim if succeeds {
+    (old @backups).row(result) is none and @last_active(result) == now
+  }
 
   if @backups.count_by(it => it.owner, owner) >= max_backups_per_owner { fail Refusal.too_many }
 
@@ -93,7 +100,8 @@ fn State.open_upload(self, id: BackupId) -> (Backup, Upload) {
 // Adds to an upload's listing, and returns the chunks that it has to send, each once. It holds the
 // others from this change on, so they can't be reclaimed after it was told not to send them.
 pub fn State.add_page(edit self, id: BackupId, entries: [Entry], now: Moment) -> List<ChunkId> {
-  claim if succeeds { @is_safe_after(old self) }
+  claim if succeeds { @is_sound_after(old self) and @changes_only(old self, id) }
+  claim if succeeds { @last_active(id) == now }
   claim if succeeds {
     @pages.row((id, (old self).page_count(id)))?.entries == entries
   }
@@ -154,7 +162,8 @@ fn hold_known(edit pool: Pool, chunks: [ChunkId], id: BackupId) -> List<ChunkId>
 }
 
 pub fn State.receive(edit self, id: BackupId, chunks: [Chunk], now: Moment) {
-  claim if succeeds { @is_safe_after(old self) }
+  claim if succeeds { @is_sound_after(old self) and @changes_only(old self, id) }
+  claim if succeeds { @last_active(id) == now }
 
   (backup, upload) = @open_upload(id)
   var wanted = copy upload.wanted
@@ -181,7 +190,8 @@ pub fn State.receive(edit self, id: BackupId, chunks: [Chunk], now: Moment) {
 }
 
 pub fn State.finish(edit self, id: BackupId) {
-  claim if succeeds { @is_safe_after(old self) }
+  claim if succeeds { @is_sound_after(old self) and @changes_only(old self, id) }
+  claim if succeeds { @backups.row(id)?.stage is some(:finished) }
 
   (backup, upload) = @open_upload(id)
   if not upload.wanted.is_empty() { fail Refusal.bad_request }
@@ -252,10 +262,7 @@ pub fn State.report(self, owner: Str) -> Report? {
 // Deletes a snapshot or an upload, and returns the space that `reclaim_page` will free.
 pub fn State.delete(edit self, owner: Str, id: BackupId) -> Int? {
   claim succeeds == (old self).is_owner(owner, id)
-  claim if succeeds and (old self).is_valid() { @is_valid() and @keeps_backups_of(old self) }
-  claim every other: BackupId {
-    if other != id { identical(@backups.row(other), (old @backups).row(other)) }
-  }
+  claim @is_sound_after(old self) and @changes_only(old self, id)
 
   // The answer is the backup's own bytes, and no other deletion is under way to disturb that.
   claim if succeeds { (result is none) == (old self).is_reclaiming() }
@@ -272,13 +279,19 @@ pub fn State.delete(edit self, owner: Str, id: BackupId) -> Int? {
 
 // Returns the upload that has been silent longest, if that's too long.
 pub fn State.abandoned_upload(self, now: Moment) -> BackupId? {
-  claim if result is some(id) { @backups.row(id)?.stage is some(:uploading(_)) }
+  claim if result is some(id) { @is_abandoned(id, now) }
 
   @backups.all_by(it => it.last_active).through(now - upload_lifetime).limit(1).keys().first()
 }
 
 pub fn State.delete_abandoned_upload(edit self, now: Moment) {
-  claim @is_safe_after(old self)
+  claim @is_sound_after(old self)
+
+  // It leaves alone every snapshot, and every upload that saved anything in the last day.
+  claim every id: BackupId {
+    identical(@backups.row(id), (old @backups).row(id))
+      or (@backups.row(id) is none and (old self).is_abandoned(id, now))
+  }
 
   // It waits its turn, so that it can't disturb what another deletion promised.
   claim if (old self).is_reclaiming() { identical(self, old self) }
@@ -287,7 +300,7 @@ pub fn State.delete_abandoned_upload(edit self, now: Moment) {
 }
 
 fn State.discard(edit self, id: BackupId) {
-  claim if (old self).is_valid() { @is_valid() and @keeps_backups_of(old self) }
+  claim @is_sound_after(old self)
 
   backup = @backups.get(id) else panic("the caller found this backup")
   @backups.remove(id)
@@ -296,7 +309,7 @@ fn State.discard(edit self, id: BackupId) {
 
 // Releases the chunks in the last page of a deleted backup, if there is one.
 pub fn State.reclaim_page(edit self) {
-  claim @is_safe_after(old self)
+  claim @is_sound_after(old self) and identical(@backups, old @backups)
 
   // Each step frees as much as it takes off the deleted backup's own bytes, and the last leaves it
   // none. So the steps together free what `delete` promised.

@@ -71,6 +71,32 @@ test "an abandoned upload isn't deleted during another deletion" {
   expect state.abandoned_upload(later) is none
 }
 
+test "an upload expires a whole day after it last saved anything, and takes no other with it" {
+  var state = State {}
+  for id in 1..=3 { expect state.begin("ann", "home", now) == id }
+  _ = state.add_page(2, file_of("a", ["one"]), now + 1h)
+  _ = state.add_page(3, file_of("a", ["two"]), now + 1h)
+  state.receive(3, [chunk_of("two")], now + 2h)
+
+  // The last of these times is from a clock that has been set back.
+  (time, left): (Moment, List<Int>) = each(
+    (now + 24h - 1ms, [1, 2, 3]),
+    (now + 24h, [2, 3]),
+    (now + 25h - 1ms, [2, 3]),
+    (now + 25h, [3]),
+    (now + 26h - 1ms, [3]),
+    (now + 26h, []),
+    (now - 48h, [1, 2, 3]),
+  )
+
+  for _ in 0..3 {
+    state.delete_abandoned_upload(time)
+    state.reclaim_page()
+  }
+
+  expect state.backups.all().keys().map(id => Int(id)) == left
+}
+
 // ## A model
 
 // The sizes are powers of two, so a total shows which pieces it counted.

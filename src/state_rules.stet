@@ -55,9 +55,10 @@ spec fn State.is_valid(self) -> Bool {
     and @lists_what_it_holds()
 }
 
-// Until a backup is deleted, its pages never change, and nor does anything about a snapshot.
+// Until a backup is deleted, it never loses a page or a chunk, and a snapshot doesn't change at
+// all.
 spec fn State.keeps_backups_of(self, before: State) -> Bool {
-  every id: BackupId {
+  keeps_listings = every id: BackupId {
     if before.backups.row(id) is some(was) and @backups.row(id) is some(backup) {
       backup.owner == was.owner
         and (was.stage is not :finished or identical(backup, was))
@@ -66,16 +67,42 @@ spec fn State.keeps_backups_of(self, before: State) -> Bool {
         }
     }
   }
-}
 
-// What every change but a deletion has to do.
-spec fn State.is_safe_after(self, before: State) -> Bool {
-  keeps_snapshots = every id: BackupId {
-    if before.backups.row(id)?.stage is some(:finished) { @backups.row(id) is not none }
+  keeps_chunks = every id: BackupId, chunk: ChunkId {
+    if @backups.row(id) is not none and before.pool.is_held(chunk, id) { @pool.is_held(chunk, id) }
   }
 
-  if before.is_valid() {
-    @is_valid() and @keeps_backups_of(before) and keeps_snapshots
+  keeps_listings and keeps_chunks
+}
+
+spec fn State.is_sound_after(self, before: State) -> Bool {
+  if before.is_valid() { @is_valid() and @keeps_backups_of(before) }
+}
+
+// Every other snapshot and upload is still there, just as it was.
+spec fn State.changes_only(self, before: State, id: BackupId) -> Bool {
+  every other: BackupId {
+    if other != id { identical(@backups.row(other), before.backups.row(other)) }
+  }
+}
+
+pub spec fn State.has_lost(self, before: State, id: BackupId) -> Bool {
+  before.backups.row(id) is not none and @backups.row(id) is none
+}
+
+spec fn State.last_active(self, id: BackupId) -> Moment? {
+  if @backups.row(id)?.stage is some(:uploading(upload)) { upload.last_active } else { none }
+}
+
+// The day is written out, so that a change to `upload_lifetime` can't go unnoticed.
+pub spec fn State.is_abandoned(self, id: BackupId, now: Moment) -> Bool {
+  @last_active(id) is some(time) and time <= now - 24h
+}
+
+// No upload is made to look older than it is.
+spec fn State.keeps_time(self, before: State, now: Moment) -> Bool {
+  every id: BackupId {
+    if @last_active(id) is some(time) { time == now or before.last_active(id) == time }
   }
 }
 

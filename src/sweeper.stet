@@ -1,12 +1,20 @@
 // The work that goes on between requests.
 import tasks
 import server/rules
-import ./state { database }
+import /share/protocol { BackupId }
+import ./state { database, State }
 
 const period = 5s
 
 // Runs until the server stops. It also picks up a deletion that a crash interrupted.
 pub fn run() {
+  // The only backups that it drops are uploads that have saved nothing for a day.
+  claim before State.rules(was, next, tx) {
+    every lost: BackupId {
+      if next.has_lost(was, lost) { was.is_abandoned(lost, tx.now) }
+    }
+  }
+
   while tasks.sleep(period) is :woke {
     sweep() catch e {
       if not tasks.is_canceled() { Log.line("can't reclaim space for now: {e}") }

@@ -11,7 +11,7 @@ import server/store
 import /share/chunk { Chunk, ChunkId }
 import /share/listing { Entry }
 import /share/protocol { BackupId, EntryCount, Label, Refusal, Request }
-import ./state { database, Listed, Report }
+import ./state { database, Listed, Report, State }
 import ./sweeper
 
 const max_request_size = 512
@@ -29,6 +29,13 @@ pub const options: listener.Options = listener.Options {
 }
 
 pub fn handle_connection(edit connection: Connection, tokens: config.Tokens) {
+  // `State.rules` sees every change. None of a connection's drops a backup, except by deleting it.
+  claim before State.rules(was, next, _) {
+    every lost: BackupId {
+      if next.has_lost(was, lost) { State.delete(id: lost) returned _ }
+    }
+  }
+
   converse(edit connection, tokens) catch e {
     refusal: Refusal = match e {
       listener.EndReason(reason) => fail reason
@@ -99,6 +106,10 @@ fn respond(edit connection: Connection, owner: Str, request: Request) {
 
 // Only this connection can add to the upload, so a request whose reply was lost can't be repeated.
 fn upload(edit connection: Connection, owner: Str, label: Label) {
+  claim before State.rules(was, next, _) {
+    every lost: BackupId { not next.has_lost(was, lost) }
+  }
+
   id = database.change(rules.no_caller(), (state, tx) => state.begin(owner, label, tx.now))
   connection.send("OK {id}\n")
   loop {
