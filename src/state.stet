@@ -73,8 +73,16 @@ pub fn State.begin(edit self, owner: Str, label: Label, now: Moment) -> BackupId
     @is_sound_after(old self) and @changes_only(old self, result)
   }
 
+  claim if succeeds { @last_active(result) == now }
+
+  // Anyone who is within their quota gets a new, empty upload of their own.
+  claim succeeds == ((old self).backups_of(owner).size() < max_backups_per_owner)
   claim if succeeds {
-    (old @backups).row(result) is none and @last_active(result) == now
+    (old @backups).row(result) is none
+      and @is_owner(owner, result)
+      and @is_ready(result)
+      and @page_count(result) == 0
+      and @position(result) == :start
   }
 
   if @backups.count_by(it => it.owner, owner) >= max_backups_per_owner { fail Refusal.too_many }
@@ -102,16 +110,23 @@ fn State.open_upload(self, id: BackupId) -> (Backup, Upload) {
 pub fn State.add_page(edit self, id: BackupId, entries: [Entry], now: Moment) -> List<ChunkId> {
   claim if succeeds { @is_sound_after(old self) and @changes_only(old self, id) }
   claim if succeeds { @last_active(id) == now }
+
+  // A page that's in order is accepted, and goes at the end of the listing.
+  claim succeeds == ((old self).is_ready(id) and (old self).position(id).after(entries) is not none)
   claim if succeeds {
-    @pages.row((id, (old self).page_count(id)))?.entries == entries
+    @page_count(id) == (old self).page_count(id) + 1
+      and @pages.row((id, (old self).page_count(id)))?.entries == entries
+      and @position(id) == (old self).position(id).after(entries)
   }
 
-  // It asks for exactly the listed chunks that aren't stored.
+  // It asks for exactly the listed chunks that aren't stored, each once, and then owes them.
   claim if succeeds and (old self).is_valid() {
     every chunk: ChunkId {
       result.has(chunk) == (entries.has(:chunk(chunk)) and not (old @pool).is_stored(chunk))
     }
   }
+
+  claim if succeeds { has_no_repeats(result) and @upload(id)?.wanted == result }
 
   (backup, upload) = @open_upload(id)
   if not upload.wanted.is_empty() { fail Refusal.bad_request }
@@ -138,6 +153,7 @@ pub fn State.add_page(edit self, id: BackupId, entries: [Entry], now: Moment) ->
 
 // Has the backup hold those chunks that are stored, and returns the others.
 fn hold_known(edit pool: Pool, chunks: [ChunkId], id: BackupId) -> List<ChunkId> {
+  claim has_no_repeats(result)
   claim if (old pool).is_valid() { pool.is_valid() }
   claim if (old pool).is_valid() {
     every chunk: ChunkId {
@@ -165,11 +181,32 @@ pub fn State.receive(edit self, id: BackupId, chunks: [Chunk], now: Moment) {
   claim if succeeds { @is_sound_after(old self) and @changes_only(old self, id) }
   claim if succeeds { @last_active(id) == now }
 
+  // It takes any chunks that the upload owes, each once. They're then stored, and no longer owed.
+  claim succeeds
+    == ((old self).upload(id) is not none and every at, chunk in chunks {
+      (old self).owes(id, chunk.id) and not includes(chunks[..at], chunk.id)
+    })
+
+  claim if succeeds {
+    every name: ChunkId {
+      @owes(id, name) == ((old self).owes(id, name) and not includes(chunks, name))
+        and if includes(chunks, name) { @pool.is_held(name, id) }
+    }
+  }
+
+  claim if succeeds {
+    identical(@pages, old @pages) and @position(id) == (old self).position(id)
+  }
+
   (backup, upload) = @open_upload(id)
   var wanted = copy upload.wanted
-  for chunk in chunks {
+  for at, chunk in chunks {
     invariant every name: ChunkId {
-      if wanted.has(name) { upload.wanted.has(name) }
+      wanted.has(name) == (upload.wanted.has(name) and not includes(chunks[..at], name))
+    }
+
+    invariant every earlier in 0..at {
+      upload.wanted.has(chunks[earlier].id) and not includes(chunks[..earlier], chunks[earlier].id)
     }
 
     invariant every name: ChunkId, holder: BackupId {
@@ -191,11 +228,19 @@ pub fn State.receive(edit self, id: BackupId, chunks: [Chunk], now: Moment) {
 
 pub fn State.finish(edit self, id: BackupId) {
   claim if succeeds { @is_sound_after(old self) and @changes_only(old self, id) }
-  claim if succeeds { @backups.row(id)?.stage is some(:finished) }
+
+  // An upload that owes nothing becomes a snapshot with the same listing, which can be restored.
+  claim succeeds == (old self).is_ready(id)
+  claim if succeeds and (old @backups).row(id) is some(was) {
+    identical(@backups.row(id), some(Backup { ..was, stage: :finished }))
+      and identical(@pages, old @pages)
+      and if (old self).is_valid() { @may_restore(was.owner, id) and @is_whole(id) }
+  }
 
   (backup, upload) = @open_upload(id)
   if not upload.wanted.is_empty() { fail Refusal.bad_request }
   @backups.put(id, Backup { ..backup, stage: :finished })
+  prove if (old self).is_valid() { @is_whole(id) } by { snapshots_are_whole(self, id) }
 }
 
 // ## Restoring

@@ -13,11 +13,28 @@ spec fn State.lists(self, id: BackupId, chunk: ChunkId) -> Bool {
   any number: Int { @page_lists(id, number, chunk) }
 }
 
+spec fn State.upload(self, id: BackupId) -> Upload? {
+  if @backups.row(id)?.stage is some(:uploading(upload)) { upload } else { none }
+}
+
+// Whether the backup is an upload that has sent all that it was asked for.
+spec fn State.is_ready(self, id: BackupId) -> Bool {
+  @upload(id) is some(upload) and upload.wanted.is_empty()
+}
+
+spec fn State.position(self, id: BackupId) -> Position { @upload(id)?.position else :start }
+
+spec fn has_no_repeats(names: [ChunkId]) -> Bool {
+  every at, name in names { not names[..at].has(name) }
+}
+
+spec fn includes(chunks: [Chunk], name: ChunkId) -> Bool {
+  any chunk in chunks { chunk.id == name }
+}
+
 // Whether the backup is an upload that was asked for this chunk, and hasn't sent it yet.
 spec fn State.owes(self, id: BackupId, chunk: ChunkId) -> Bool {
-  @backups.row(id) is some(backup)
-    and backup.stage is :uploading(upload)
-    and upload.wanted.has(chunk)
+  @upload(id) is some(upload) and upload.wanted.has(chunk)
 }
 
 spec fn State.has_valid_ids(self) -> Bool {
@@ -90,9 +107,7 @@ pub spec fn State.has_lost(self, before: State, id: BackupId) -> Bool {
   before.backups.row(id) is not none and @backups.row(id) is none
 }
 
-spec fn State.last_active(self, id: BackupId) -> Moment? {
-  if @backups.row(id)?.stage is some(:uploading(upload)) { upload.last_active } else { none }
-}
+spec fn State.last_active(self, id: BackupId) -> Moment? { @upload(id)?.last_active }
 
 // The day is written out, so that a change to `upload_lifetime` can't go unnoticed.
 pub spec fn State.is_abandoned(self, id: BackupId, now: Moment) -> Bool {
@@ -114,6 +129,20 @@ spec fn State.may_restore(self, owner: Str, id: BackupId) -> Bool {
   @is_owner(owner, id) and @backups.row(id)?.stage is some(:finished)
 }
 
+spec fn State.backups_of(self, owner: Str) -> SpecMap<BackupId, Backup> {
+  @backups.rows_with(it => it.owner, owner)
+}
+
+// Whether all that a restore reads is there: each page, and each chunk that's in one.
+spec fn State.is_whole(self, id: BackupId) -> Bool {
+  has_pages = every number in 0..@page_count(id) { @pages.row((id, number)) is not none }
+  has_chunks = every chunk: ChunkId {
+    if @lists(id, chunk) { @pool.is_stored(chunk) }
+  }
+
+  has_pages and has_chunks
+}
+
 spec fn State.is_only_reclaiming(self, id: BackupId) -> Bool {
   every other: BackupId { (@deleted.row(other) is not none) == (other == id) }
 }
@@ -129,6 +158,18 @@ pub proof fn no_chunk_is_lost(state: State, id: BackupId, chunk: ChunkId) {
 
   // The backup holds the chunk, and a chunk that's held is stored.
   pool.stored_exactly_while_held(state.pool, chunk)
+}
+
+// So neither `State.page` nor `State.chunk_bytes` can find a part of a snapshot missing.
+pub proof fn snapshots_are_whole(state: State, id: BackupId) {
+  require state.is_valid(), state.backups.row(id)?.stage is some(:finished)
+  claim state.is_whole(id)
+
+  prove every chunk: ChunkId {
+    if state.lists(id, chunk) { state.pool.is_stored(chunk) }
+  } by {
+    no_chunk_is_lost(state, id, chunk)
+  }
 }
 
 // Once reclaiming is over, a chunk's holders are just the backups that use it. With
