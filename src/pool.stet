@@ -31,6 +31,8 @@ pub spec fn Pool.is_held(self, chunk: ChunkId, backup: BackupId) -> Bool {
 
 pub spec fn Pool.is_stored(self, chunk: ChunkId) -> Bool { @bodies.row(chunk) is not none }
 
+pub spec fn Pool.size_of_chunks(self) -> Int { @bodies.sum(body => body.bytes.size) }
+
 spec fn Pool.has_other_holder(self, chunk: ChunkId, backup: BackupId) -> Bool {
   any other: BackupId { other != backup and @is_held(chunk, other) }
 }
@@ -65,7 +67,7 @@ pub spec fn Pool.is_valid(self) -> Bool {
     and bodies_have_usage
     and usage_is_right
     and totals_add_up
-    and @stored_bytes == @bodies.sum(body => body.bytes.size)
+    and @stored_bytes == @size_of_chunks()
 }
 
 pub proof fn stored_exactly_while_held(pool: Pool, chunk: ChunkId) {

@@ -62,6 +62,7 @@ pub State is saved_state.Stored {
     if not tx.skips_proof {
       proved require after.is_sound_after(before)
       proved require after.keeps_time(before, tx.now)
+      proved require after.deletes_in_turn(before)
     }
   }
 }
@@ -290,9 +291,26 @@ pub fn State.report(self, owner: Str) -> Report? {
   claim (result is none) == @is_reclaiming()
   claim if result is some(report) {
     every listed in report.backups {
-      @is_owner(owner, listed.id) and listed.own_bytes == @pool.own_bytes(listed.id)
+      @is_owner(owner, listed.id)
+        and identical(@backups.row(listed.id), some(listed.backup))
+        and listed.own_bytes == @pool.own_bytes(listed.id)
     }
   }
+
+  // None is left out, and they're in the order of their ids, so none comes twice.
+  claim if result is some(report) {
+    every id: BackupId {
+      if @is_owner(owner, id) {
+        any listed in report.backups { listed.id == id }
+      }
+    }
+  }
+
+  claim if result is some(report) {
+    every at in 1..report.backups.size { report.backups[at - 1].id < report.backups[at].id }
+  }
+
+  claim if result is some(report) and @is_valid() { report.stored_bytes == @pool.size_of_chunks() }
 
   if @is_reclaiming() { return none }
 
@@ -308,6 +326,13 @@ pub fn State.report(self, owner: Str) -> Report? {
 pub fn State.delete(edit self, owner: Str, id: BackupId) -> Int? {
   claim succeeds == (old self).is_owner(owner, id)
   claim @is_sound_after(old self) and @changes_only(old self, id)
+
+  // The backup is gone if there's an answer. Otherwise nothing has changed.
+  claim if succeeds and result is not none {
+    @has_lost(old self, id)
+  } else {
+    identical(self, old self)
+  }
 
   // The answer is the backup's own bytes, and no other deletion is under way to disturb that.
   claim if succeeds { (result is none) == (old self).is_reclaiming() }
@@ -325,6 +350,9 @@ pub fn State.delete(edit self, owner: Str, id: BackupId) -> Int? {
 // Returns the upload that has been silent longest, if that's too long.
 pub fn State.abandoned_upload(self, now: Moment) -> BackupId? {
   claim if result is some(id) { @is_abandoned(id, now) }
+  claim if result is none {
+    every id: BackupId { not @is_abandoned(id, now) }
+  }
 
   @backups.all_by(it => it.last_active).through(now - upload_lifetime).limit(1).keys().first()
 }
@@ -340,11 +368,15 @@ pub fn State.delete_abandoned_upload(edit self, now: Moment) {
 
   // It waits its turn, so that it can't disturb what another deletion promised.
   claim if (old self).is_reclaiming() { identical(self, old self) }
+  claim if not (old self).is_reclaiming() and (old self).abandoned_upload(now) is some(id) {
+    @has_lost(old self, id) and @is_only_reclaiming(id)
+  }
 
   if not @is_reclaiming() and @abandoned_upload(now) is some(id) { @discard(id) }
 }
 
 fn State.discard(edit self, id: BackupId) {
+  claim @has_lost(old self, id)
   claim @is_sound_after(old self)
 
   backup = @backups.get(id) else panic("the caller found this backup")

@@ -147,6 +147,15 @@ spec fn State.is_only_reclaiming(self, id: BackupId) -> Bool {
   every other: BackupId { (@deleted.row(other) is not none) == (other == id) }
 }
 
+// A deletion begins only when no other is under way, as `State.reclaim_page`'s promise assumes.
+spec fn State.deletes_in_turn(self, before: State) -> Bool {
+  every id: BackupId {
+    if before.deleted.row(id) is none and @deleted.row(id) is not none {
+      not before.is_reclaiming() and @is_only_reclaiming(id)
+    }
+  }
+}
+
 // ## What follows
 
 pub proof fn new_state_is_valid() { claim State {}.is_valid() }
