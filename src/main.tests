@@ -291,6 +291,22 @@ test "space is reclaimed without another request, even after a restart" {
   })
 }
 
+test "reclaiming goes on by itself once a full disk has room again" {
+  with_server(() => {
+    _ = back_up("ann", "ann", ["red"], unknown: ["red"])
+    since = checkpoint()
+    expect send("ann", "DELETE 1\n") == "OK 3\n"
+    set_disk_fault(:full)
+    wait(20s)
+    expect since.was_logged("can't reclaim space")
+
+    set_disk_fault(:ok)
+    wait(20s)
+    _ = back_up("bo", "bo", ["red"], unknown: ["red"])
+    expect since.exit_codes().is_empty()
+  })
+}
+
 // ## Abandoned uploads
 
 test "an interrupted upload's chunks are kept for a day, and a snapshot's for good" {

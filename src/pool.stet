@@ -94,6 +94,12 @@ pub proof fn nothing_held_is_nothing_owned(pool: Pool, backup: BackupId) {
   sum_of_zeros(pool.usage, backup)
 }
 
+// So taking a chunk's size off a total can't overflow, and no promise is for less than nothing.
+pub proof fn totals_are_not_negative(pool: Pool, backup: BackupId) {
+  require pool.is_valid()
+  claim pool.stored_bytes >= 0 and pool.own_bytes(backup) >= 0
+}
+
 proof fn sum_of_zeros(rows: store.Table<ChunkId, Usage, store.OnDisk>, backup: BackupId) {
   require every chunk: ChunkId {
     if rows.row(chunk) is some(usage) { size_if_only(usage, backup) == 0 }

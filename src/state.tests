@@ -1,4 +1,8 @@
 import sim
+import server/rules
+import server/saved_state_disk
+import server/scenarios { checkpoint, run_command, start, wait, write_bytes }
+import ./main as server
 
 const now = Moment.epoch()
 
@@ -95,6 +99,45 @@ test "an upload expires a whole day after it last saved anything, and takes no o
   }
 
   expect state.backups.all().keys().map(id => Int(id)) == left
+}
+
+// ## A damaged state
+
+// Saves a snapshot, and a deletion that no change of the server's could have left.
+fn save_damaged_state() -> u8 {
+  with saved_state.Store = saved_state_disk.open_in(database, "data") {
+    database.change(rules.no_caller(), (state, tx) => {
+      tx.skip_proof()
+      _ = state.begin("ann", "home", now)
+      _ = state.add_page(1, file_of("a", []), now)
+      state.finish(1)
+      state.deleted.put(2, 1)
+    })
+  }
+
+  0
+}
+
+test "a panic while reclaiming doesn't stop the server from restoring" with scenarios {
+  sim.allow_panics(10)
+  settings: [Str] = ["--listen", "0.0.0.0:8090", "--data", "data", "TOKENS=ann:0123456789abcdef"]
+  scenarios.run(
+    server.main,
+    autostart: false,
+    settings: settings,
+    other_programs: _ => save_damaged_state(),
+    () => {
+      expect run_command("", program: "damage").exit_code == 0
+      start([])
+      since = checkpoint()
+      wait(20s)
+      expect since.exit_codes().is_empty()
+      expect since.was_logged("can't reclaim space")
+
+      reply = write_bytes("ann", "LOGIN 0123456789abcdef\nRESTORE 1\n", 30s)
+      expect reply.bytes().utf8_lossy() == "OK\nFILE 644 a\nOK\n"
+    },
+  )
 }
 
 // ## A model

@@ -16,7 +16,9 @@ pub fn run() {
   }
 
   while tasks.sleep(period) is :woke {
-    sweep() catch e {
+    // A deletion that panics is still there after a restart. If that ended the server, nobody could
+    // restore anything until it was mended.
+    tasks.isolated(() => sweep()) catch e {
       if not tasks.is_canceled() { Log.line("can't reclaim space for now: {e}") }
     }
   }
