@@ -1,4 +1,5 @@
 // These tests run the real main on a simulated network, disk and clock.
+import sim
 import server/scenarios {
   CommandResult, checkpoint, close, day, host, listen_at, move_clock, power_loss, read_file,
   run_command, send_sigterm, set_disk_fault, start, wait, write_bytes,
@@ -516,6 +517,86 @@ test "the client lists, deletes and restores" {
     expect laptop.read_file("copy/a-z.txt") == "kept"
     expect laptop.read_file("copy/empty") == ""
     expect run_client("ann", "restore 1 --into gone").stderr == "error: there's no such backup\n"
+  })
+}
+
+test "the client leaves out what it can't open, and says so" {
+  with_server(() => {
+    laptop = host("ann")
+    for path in ["home/a.txt", "home/b/inner.txt", "home/c.txt", "home/d.txt"] {
+      laptop.write_file(path, "kept")
+    }
+
+    (denied, lost) = each(("b", "b/inner.txt"), ("b/inner.txt", "b/inner.txt"), ("c.txt", "c.txt"))
+    laptop.edit_disk(disk => disk.denied.push("home/{denied}"))
+    result = run_client("ann", "backup home home")
+    expect result.exit_code == 3
+    expect result.stdout == "snapshot 1: 3 files, 12 bytes, 4 sent\n"
+    expect result.stderr == "client: left out \"home/{denied}\": access is denied\n"
+
+    expect run_client("ann", "restore 1 --into copy").exit_code == 0
+    for path in ["a.txt", "b/inner.txt", "c.txt", "d.txt"] {
+      expect laptop.read_file("copy/{path}") == if path == lost { none } else { "kept" }
+    }
+  })
+}
+
+test "a file that changes while it's read gets a warning, and doesn't cost the snapshot" {
+  with_server(() => {
+    laptop = host("ann")
+    first = "a".repeat(20_000)
+    second = each("b".repeat(20_000), first + "more", "a".repeat(100), "")
+    laptop.write_file("home/changing", first)
+    laptop.write_file("home/later", "kept")
+
+    operation = each(1..=30)
+    (result, change) = sim.pause_at_file_operation(
+      operation,
+      1m,
+      () => run_client("ann", "backup home home"),
+      _ => laptop.write_file("home/changing", second),
+    )
+    if operation == 30 { expect change is none }  // So no operation was left out.
+
+    expect run_client("ann", "restore 1 --into copy").exit_code == 0
+    expect laptop.read_file("copy/later") == "kept"
+    restored = laptop.read_file("copy/changing")
+    if result.exit_code == 0 {
+      expect result.stderr == "" and (restored == first or restored == second)
+    } else {
+      expect (result.exit_code, result.stderr)
+        == (3, "client: home/changing changed while it was read\n")
+    }
+  })
+}
+
+test "a failing disk never leaves part of a file in a snapshot" {
+  with_server(() => {
+    laptop = host("ann")
+    contents = "a".repeat(300_000)
+    laptop.write_file("home/large", contents)
+    sign_in("ann", "ann")
+
+    var exit_codes = List<Int>()
+    for call in 0..30 {
+      laptop.edit_disk(disk => disk.failing_calls = [call])
+      result = run_client("ann", "backup home home")
+      laptop.edit_disk(disk => disk.failing_calls = [])
+      exit_codes.push(result.exit_code)
+
+      snapshots = list("ann").1.filter(row => row.contains("snapshot"))
+      expect snapshots.size == exit_codes.count(code => code != 1)
+      if result.exit_code == 1 { continue }
+
+      id = snapshots[snapshots.size - 1].cut(' ').0
+      expect run_client("ann", "restore {id} --into copy{id}").exit_code == 0
+      expect laptop.read_file("copy{id}/large")
+        == if result.exit_code == 3 { none } else { contents }
+    }
+
+    // The failure came in opening the folder, opening the file, reading it, and then not at all.
+    exit_codes.dedup()
+    expect exit_codes == [1, 3, 1, 0]
   })
 }
 

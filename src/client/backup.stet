@@ -85,7 +85,10 @@ fn Upload.add_file(edit self, item: Item, file: io.File) {
     @page_bytes += id.size
     @summary.size += id.size
     @add(:chunk(id))
-  })
+  }) catch io.Error(failure) {
+    // A read fails if the file has become shorter, which is a change like any other.
+    if file.stat() == before { fail failure }
+  }
 
   if file.stat() != before { @warn("{file.name} changed while it was read") }
 }
