@@ -35,6 +35,13 @@ pub fn parse_id(hash: Str, size: Str) -> ChunkId? {
 pub type Chunk { pub readonly id: ChunkId, pub readonly bytes: List<u8> }
   claim @id.matches(@bytes)
 
+pub fn Chunk.of(take bytes: List<u8>) -> Chunk {
+  require 1 <= bytes.size <= max_chunk_size
+  claim result.bytes == old bytes
+
+  Chunk { id: ChunkId.of(bytes), bytes }
+}
+
 pub fn verify(id: ChunkId, take bytes: List<u8>) -> Chunk? {
   claim (result is not none) == id.matches(bytes)
 

@@ -2,7 +2,7 @@
 import file_details
 import io
 import system
-import /share/chunk { ChunkId }
+import /share/chunk { Chunk, ChunkId }
 import /share/listing { Entry, Item, TreePath }
 import /share/protocol { Label, max_page_entries }
 import ./cutter
@@ -26,6 +26,7 @@ unique type Upload {
   page: List<Entry> = [],
   page_chunks: Map<ChunkId, List<u8>> = Map(),
   page_bytes: Int = 0,
+  earlier_pages: ProofOnly<List<Entry>> = proof_only([]),
 }
 
 pub fn run(take session: Session, label: Label, top: io.Folder) -> Summary {
@@ -76,21 +77,55 @@ fn Upload.add_all(edit self, top: io.Folder, prefix: Str, names: [Text]) {
 }
 
 fn Upload.add_file(edit self, item: Item, file: io.File) {
+  claim never uses files except [files.read]
+
+  // Unless there's a warning, the listing gains the file, and then chunks that add up to its bytes.
+  claim every contents: List<u8> {
+    if succeeds and @summary.warnings == old @summary.warnings and io.holds(file.name, contents) {
+      @has_listed(contents, after: (old self).entries() + [:file(item)])
+    }
+  }
+
   before = file.stat()
   @add(:file(item))
   @summary.files += 1
-  cutter.cut_file(file, bytes => {
-    id = ChunkId.of(bytes)
-    @page_chunks[id] = copy bytes
+  @add_contents(file) catch io.Error(failure) {
+    // A read fails if the file has become shorter, which is a change like any other.
+    if file.stat() == before { fail failure }
+    return @warn_of_change(file)
+  }
+
+  if file.stat() != before { @warn_of_change(file) }
+}
+
+fn Upload.warn_of_change(edit self, file: io.File) {
+  @warn("{file.name} changed while it was read")
+}
+
+fn Upload.add_contents(edit self, file: io.File) {
+  claim every contents: List<u8> {
+    if succeeds and io.holds(file.name, contents) {
+      @has_listed(contents, after: (old self).entries())
+    }
+  }
+
+  spec start = @entries()
+  var reader = file.reader()
+  while cutter.next_chunk(edit reader) is some(piece) {
+    invariant reader.name == file.name and reader.end == system.no_limit
+    invariant start.is_prefix_of(@entries())
+    invariant every contents: List<u8> {
+      if io.holds(file.name, contents) {
+        add_up_to(@entries()[start.size..], contents, reader.position())
+      }
+    }
+
+    id = piece.id
+    @page_chunks[id] = piece.bytes
     @page_bytes += id.size
     @summary.size += id.size
     @add(:chunk(id))
-  }) catch io.Error(failure) {
-    // A read fails if the file has become shorter, which is a change like any other.
-    if file.stat() == before { fail failure }
   }
-
-  if file.stat() != before { @warn("{file.name} changed while it was read") }
 }
 
 fn Upload.warn(edit self, message: Str) {
@@ -101,11 +136,15 @@ fn Upload.warn(edit self, message: Str) {
 // ## Sending
 
 fn Upload.add(edit self, take entry: Entry) {
+  claim if succeeds { @entries() == (old self).entries() + [old entry] }
+
   @page.push(entry)
   if @page.size == max_page_entries or @page_bytes >= max_page_bytes { @send_page() }
 }
 
 fn Upload.send_page(edit self) {
+  claim if succeeds { @page.is_empty() and @earlier_pages == (old self).entries() }
+
   if @page.is_empty() { return }
   @session.send("ADD {@page.size}\n" + @page.map(entry => entry.line()).join(""))
 
@@ -122,7 +161,26 @@ fn Upload.send_page(edit self) {
   }
 
   @session.read_ok()
+  @earlier_pages = proof_only(@entries())
   @page.clear()
   @page_chunks.clear()
   @page_bytes = 0
+}
+
+// ## Terms for the claims
+
+spec fn Upload.entries(self) -> [Entry] { @earlier_pages + @page }
+
+// Whether these entries name the first `size` bytes of a file, in order and with no gaps.
+spec fn add_up_to(entries: [Entry], contents: List<u8>, size: Int) -> Bool {
+  last = entries.last() else return size == 0
+  last is :chunk(id)
+    and id.size <= size <= contents.size
+    and id.matches(contents[size - id.size..size])
+    and add_up_to(entries[..entries.size - 1], contents, size - id.size)
+}
+
+// Whether the listing is those entries, followed by just the chunks of a file with these contents.
+spec fn Upload.has_listed(self, contents: List<u8>, after: [Entry]) -> Bool {
+  after.is_prefix_of(@entries()) and add_up_to(@entries()[after.size..], contents, contents.size)
 }

@@ -4,7 +4,8 @@
 // Careful: after any change to where the cuts fall, every laptop would send everything again.
 import io
 import sha256
-import /share/chunk { max_chunk_size }
+import system
+import /share/chunk { Chunk, max_chunk_size }
 
 pub const min_chunk_size = 16 << 10
 
@@ -34,12 +35,24 @@ pub fn first_cut(bytes: [u8]) -> Size {
   limit
 }
 
-// Passes each of the file's chunks to `add`, in order. An empty file has none.
-pub fn cut_file<E>(file: io.File, add: fn([u8]) fails E | io.Error) fails E | io.Error {
-  var reader = file.reader()
-  while reader.fill(max_chunk_size) > 0 {
-    size = first_cut(reader.buffered())
-    add(reader.buffered()[..size])
-    reader.skip(size)
+// Takes the next chunk from a file, or returns none at its end. An empty file has no chunks.
+pub fn next_chunk(edit reader: io.Reader) -> Chunk? {
+  claim never uses files except [files.read]
+  claim reader.name == old reader.name and reader.end == old reader.end
+
+  // If the file stays as it is, each chunk is the bytes from where the one before it ended.
+  claim every contents: List<u8> {
+    if succeeds and reader.end == system.no_limit and io.holds(reader.name, contents) {
+      match result {
+        some(piece) => reader.position() == (old reader).position() + piece.id.size
+          and appears_at(contents, piece.bytes, (old reader).position())
+        none => (old reader).position() >= contents.size
+      }
+    }
   }
+
+  if reader.fill(max_chunk_size) == 0 { return none }
+  piece = Chunk.of(copy reader.buffered()[..first_cut(reader.buffered())])
+  reader.skip(piece.id.size)
+  piece
 }

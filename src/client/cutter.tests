@@ -9,8 +9,8 @@ fn noise(size: Size, seed: u64) -> List<u8> {
 // Cuts the bytes as a file.
 fn chunks_of(bytes: [u8]) -> List<List<u8>> {
   io.save("file", bytes)
-  var chunks = List<List<u8>>()
-  cut_file(io.open("file"), piece => chunks.push(copy piece))
+  var chunks = List<List<u8>>(), reader = io.reader("file")
+  while next_chunk(edit reader) is some(piece) { chunks.push(piece.bytes) }
   chunks
 }
 
