@@ -281,6 +281,27 @@ test "only its owner can see or delete a snapshot" {
   })
 }
 
+test "no reply says whether someone else's backup exists, is finished or is being deleted" {
+  with_server(() => {
+    // Bo is told the total that's stored, so in each case that ends up the same.
+    _ = back_up("bo", "bo", ["red"], unknown: ["red"])
+    stage = each("absent", "uploading", "finished", "deleted")
+    if stage != "absent" {
+      _ = begin("ann", "ann")
+      expect send("ann", add_file(each("diary", "plans"), [])) == need([])
+      if stage != "uploading" { expect send("ann", "FINISH\n") == "OK\n" }
+      if stage == "deleted" { expect send("ann", "DELETE 2\n") == "OK 0\n" }
+    }
+
+    for request in ["RESTORE 2\n", "DELETE 2\n"] {
+      sign_in(request, "bo")
+      expect_refusal(request, request, "missing")
+    }
+
+    expect list("bo") == (3, ["1 snapshot 3 3"])
+  })
+}
+
 test "space is reclaimed without another request, even after a restart" {
   with_server(() => {
     _ = back_up("ann", "ann", ["red"], unknown: ["red"])

@@ -262,6 +262,7 @@ fn State.snapshot_of(self, owner: Str, id: BackupId) -> Backup {
 // Returns a page of a snapshot's listing, or none if the listing ends before it.
 pub fn State.page(self, owner: Str, id: BackupId, number: Size) -> List<Entry>? {
   claim succeeds == @may_restore(owner, id)
+  claim if not @is_owner(owner, id) { fails Refusal.missing }
   claim if succeeds and @is_valid() { result == @pages.row((id, number))?.entries }
 
   if number >= @snapshot_of(owner, id).page_count { return none }
@@ -271,6 +272,7 @@ pub fn State.page(self, owner: Str, id: BackupId, number: Size) -> List<Entry>? 
 // Returns the bytes of a chunk that's in one of the snapshot's pages.
 pub fn State.chunk_bytes(self, owner: Str, id: BackupId, chunk: ChunkId) -> List<u8> {
   claim succeeds == @may_restore(owner, id)
+  claim if not @is_owner(owner, id) { fails Refusal.missing }
   claim if succeeds and @is_valid() { chunk.matches(result) }
 
   _ = @snapshot_of(owner, id)
@@ -324,7 +326,7 @@ pub fn State.report(self, owner: Str) -> Report? {
 
 // Deletes a snapshot or an upload, and returns the space that `reclaim_page` will free.
 pub fn State.delete(edit self, owner: Str, id: BackupId) -> Int? {
-  claim succeeds == (old self).is_owner(owner, id)
+  claim if (old self).is_owner(owner, id) { succeeds } else { fails Refusal.missing }
   claim @is_sound_after(old self) and @changes_only(old self, id)
 
   // The backup is gone if there's an answer. Otherwise nothing has changed.

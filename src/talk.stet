@@ -7,6 +7,7 @@ import server/auth_throttle
 import server/config
 import server/listener { Connection }
 import server/rules
+import server/saved_state
 import server/store
 import /share/chunk { Chunk, ChunkId }
 import /share/listing { Entry }
@@ -36,6 +37,10 @@ pub fn handle_connection(edit connection: Connection, tokens: config.Tokens) {
     }
   }
 
+  // The state is reached only by way of the two functions that claim whose name it's given.
+  claim never uses saved_state.Store except [respond]
+  claim never uses respond except [converse]
+
   converse(edit connection, tokens) catch e {
     refusal: Refusal = match e {
       listener.EndReason(reason) => fail reason
@@ -61,6 +66,9 @@ pub fn send_goodbye(socket: net.Conn, reason: listener.EndReason) {
 fn refusal_line(refusal: Refusal) -> Text { "ERR {refusal.name}\n" }
 
 fn converse(edit connection: Connection, tokens: config.Tokens) {
+  // Every request is answered for the laptop that signed in.
+  claim before respond(_, name, _) { last sign_in returned signed_in and signed_in == name }
+
   owner = sign_in(edit connection, tokens)
   loop {
     respond(edit connection, owner, read_request(edit connection))
@@ -69,6 +77,10 @@ fn converse(edit connection: Connection, tokens: config.Tokens) {
 
 // Returns the name of the token's owner.
 fn sign_in(edit connection: Connection, tokens: config.Tokens) -> Text {
+  claim if succeeds {
+    last auth_throttle.verify_token_text returned :valid(name) and name == result
+  }
+
   connection.mark_idle()
   line = read_text_line(edit connection, max_request_size)
   token = protocol.parse_login(line) else fail Refusal.bad_request
@@ -93,6 +105,13 @@ fn read_text_line(edit connection: Connection, max_size: Size) -> Text {
 }
 
 fn respond(edit connection: Connection, owner: Str, request: Request) {
+  // The state is asked only about the backup that the request names, and in the caller's name.
+  claim before State.begin(_, name, _, _) { name == owner }
+  claim before State.page(_, name, id, _) { name == owner and request == :restore(id) }
+  claim before State.chunk_bytes(_, name, id, _) { name == owner and request == :restore(id) }
+  claim before State.report(_, name) { name == owner }
+  claim before State.delete(_, name, id) { name == owner and request == :delete(id) }
+
   match request {
     :begin(label) => upload(edit connection, owner, label)
     :restore(id) => restore(edit connection, owner, id)
