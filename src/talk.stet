@@ -129,6 +129,16 @@ fn upload(edit connection: Connection, owner: Str, label: Label) {
     every lost: BackupId { not next.has_lost(was, lost) }
   }
 
+  // It adds only to the upload that it began, and finishes only that one.
+  claim before State.add_page(_, backup, _, _) { State.begin returned backup }
+  claim before State.receive(_, backup, _, _) { State.begin returned backup }
+  claim before finish(backup) { State.begin returned backup }
+
+  // FINISH gets no reply until the store has saved the snapshot.
+  claim before Connection.send(_, _) {
+    if last read_request returned :finish { finish returned _ }
+  }
+
   id = database.change(rules.no_caller(), (state, tx) => state.begin(owner, label, tx.now))
   connection.send("OK {id}\n")
   loop {
@@ -139,8 +149,15 @@ fn upload(edit connection: Connection, owner: Str, label: Label) {
     }
   }
 
-  database.change(rules.no_caller(), (state, _) => state.finish(id))
+  finish(id)
   connection.send("OK\n")
+}
+
+fn finish(id: BackupId) {
+  claim if succeeds { State.finish(id: id) returned _ }
+  claim if succeeds { saved_state.Database.change never failed }
+
+  database.change(rules.no_caller(), (state, _) => state.finish(id))
 }
 
 fn add_page(edit connection: Connection, id: BackupId, count: EntryCount) {
