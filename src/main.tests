@@ -1,4 +1,5 @@
 // These tests run the real main on a simulated network, disk and clock.
+import random
 import sim
 import server/scenarios {
   CommandResult, checkpoint, close, day, host, listen_at, move_clock, power_loss, read_file,
@@ -488,6 +489,115 @@ test "a full disk refuses an upload, but not a restore" {
     set_disk_fault(:ok)
     wait(10s)
     _ = back_up("bo again", "bo", ["blue"], unknown: ["blue"])
+  })
+}
+
+// ## A model
+
+// The sizes are powers of two, so a total shows which pieces it counted.
+const all_pieces: List<Text> = ["a", "bb", "cccc", "dddddddd"]
+
+// What a laptop knows about one of its backups.
+type ModelBackup {
+  id: Int,
+  owner: Text,
+  files: List<List<Text>> = [],
+  owed: List<Text> = [],  // It was asked for these, and hasn't sent them yet.
+  stage: ModelStage = :open,
+}
+
+type ModelStage = open | cut_off | finished
+
+fn ModelBackup.uses(self, piece: Str) -> Bool {
+  @files.any(file => file.has(piece)) and not @owed.has(piece)
+}
+
+fn in_use(backups: [ModelBackup]) -> List<Text> {
+  all_pieces.filter(piece => backups.any(backup => backup.uses(piece)))
+}
+
+fn freed_by(backups: [ModelBackup], id: Int) -> Int {
+  others = backups.filter(backup => backup.id != id)
+  in_use(backups).join("").size - in_use(others).join("").size
+}
+
+fn as_strs(pieces: [Text]) -> List<Str> { pieces.map(piece => piece[..]) }
+
+// Takes an upload's next step: it sends what it owes, lists another file, or finishes.
+fn continue_upload(edit backup: ModelBackup, stored: [Text], edit rng: random.Rng) {
+  connection = "upload {backup.id}"
+  if not backup.owed.is_empty() {
+    expect send(connection, backup.owed.join("")) == "OK\n"
+    backup.owed.clear()
+  } else if rng.below(3) < backup.files.size {
+    expect send(connection, "FINISH\n") == "OK\n"
+    backup.stage = :finished
+  } else {
+    file = List.filled_by(2, _ => all_pieces[rng.below(all_pieces.size)])
+    backup.owed = file.filter(piece => not stored.has(piece))
+    backup.owed.dedup()
+    request = add_file("{backup.files.size}", as_strs(file))
+    expect send(connection, request) == need(as_strs(backup.owed))
+    backup.files.push(file)
+  }
+}
+
+// Expects the owner's LIST, and a restore of each of their snapshots, to be as the model says.
+fn expect_backups(owner: Str, backups: [ModelBackup]) {
+  var rows = List<Text>()
+  for backup in backups.filter(backup => backup.owner == owner) {
+    kind = if backup.stage is :finished { "snapshot" } else { "upload" }
+    size = backup.files.sum(file => file.join("").size)
+    rows.push("{backup.id} {kind} {size} {freed_by(backups, backup.id)}")
+    if backup.stage is :finished {
+      files =
+        List.filled_by(backup.files.size, at => restored_file("{at}", as_strs(backup.files[at])))
+      expect send(owner, "RESTORE {backup.id}\n") == files.join("") + "OK\n"
+    }
+  }
+
+  expect list(owner) == (in_use(backups).join("").size, rows)
+}
+
+test "two laptops' replies agree with a model, through deletions, expiries and power failures" {
+  with_server(() => {
+    owners = ["ann", "bo"]
+    for owner in owners { sign_in(owner, owner) }
+
+    var rng = random.new(each(0..6)), backups = List<ModelBackup>(), next_id = 1
+    for _ in 0..60 {
+      (index, choice) = (rng.below(4), rng.below(30))
+      if choice == 0 {
+        power_loss()
+        start([])
+        for owner in owners {
+          close(owner)
+          sign_in(owner, owner)
+        }
+
+        for edit backup in backups {
+          if backup.stage is :open { backup.stage = :cut_off }
+        }
+      } else if choice == 1 {
+        move_clock(day)
+        wait(10s)
+        backups.retain(backup => backup.stage is :finished)
+      } else if index >= backups.size {
+        owner = owners[rng.below(2)]
+        expect begin("upload {next_id}", owner) == next_id
+        backups.push(ModelBackup { id: next_id, owner })
+        next_id += 1
+      } else if choice < 6 {
+        ModelBackup { id, owner, .. } = backups[index]
+        expect send(owner, "DELETE {id}\n") == "OK {freed_by(backups, id)}\n"
+        _ = backups.remove(index)
+      } else if backups[index].stage is :open {
+        stored = in_use(backups)
+        continue_upload(edit backups[index], stored, edit rng)
+      }
+
+      for owner in owners { expect_backups(owner, backups) }
+    }
   })
 }
 
