@@ -173,12 +173,6 @@ pub proof fn no_chunk_is_lost(state: State, id: BackupId, chunk: ChunkId) {
 pub proof fn snapshots_are_whole(state: State, id: BackupId) {
   require state.is_valid(), state.backups.row(id)?.stage is some(:finished)
   claim state.is_whole(id)
-
-  prove every chunk: ChunkId {
-    if state.lists(id, chunk) { state.pool.is_stored(chunk) }
-  } by {
-    no_chunk_is_lost(state, id, chunk)
-  }
 }
 
 // Once reclaiming is over, a chunk's holders are just the backups that use it. With
