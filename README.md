@@ -18,7 +18,7 @@ Then, as a laptop:
 
 In `list`, FREES is the space that deleting that backup would free. If a backup is interrupted, run it again within a day, and what the server saved isn't sent twice.
 
-A snapshot has files and folders, and a restore keeps private ones private and executable ones executable. It has no times or owners. The client warns, finishes the snapshot and exits with 3 if it leaves out a link, a special file or something that it can't open, or if a file changed while it was read.
+A snapshot has files and folders, and a restore keeps private ones private and executable ones executable. It has no times or owners. The client warns, finishes the snapshot and exits with 3 if it leaves out a link, a special file or something that it can't open, or if a file changed while it was read. The snapshot then has what was read of that file. A change is noticed by the file's size and time, so one that keeps both is missed. If an unchanged file can't be read to its end, the client exits with 1 and makes no snapshot.
 
 Nothing is encrypted, so use it on a network that you trust, or through a tunnel.
 
@@ -38,20 +38,36 @@ A request is a line of words. A refusal is `ERR word` (share/protocol.stet expla
 An entry is `FOLDER mode path`, `FILE mode path` or `CHUNK sha256 size`, and a file's chunks follow it. A mode is octal, a hash is hex, a path is percent-encoded and has at most 4,096 bytes, and a chunk has 1 to 262,144. Entries go depth first, with each folder's names in the order of their bytes.
 
 ## What's proved
-These hold of the server's state after every change that it can make, however uploads and deletions are interleaved. They take the store's word for what its tables do, and the library's for SHA-256.
-- Every chunk that a snapshot or an open upload has listed is stored, apart from those that the upload has been asked for and not yet sent. A stored chunk's bytes match its hash and size.
-- A snapshot never changes until it's deleted. Reading it gives the entries that were added, and for each chunk, bytes that match its name.
-- The space that's promised for deleting a backup is the size of the chunks that it uses and no other backup does. The deletion reports that figure, and its steps free exactly that much. An upload that claims one of those chunks in between keeps it.
-- Once deletions have been carried out, no chunk is stored that no backup uses.
-- An upload is asked for exactly those chunks of a page that aren't stored.
-- Reading, listing or deleting a backup takes its owner's name.
+The proofs take the store's word for what its tables do and for when a change is saved, and the library's for SHA-256. They're about a state that began empty and that only this server has changed, and they don't rule out a panic.
 
-Of the client, only that a cut falls within the limits on a chunk's size is proved.
+**Of the server's state,** after every change that it can make, however uploads and deletions are interleaved:
+- Every chunk that a snapshot or an open upload has listed is stored, apart from those that the upload has been asked for and not yet sent. A stored chunk's bytes match its hash and size.
+- A snapshot goes only when its owner deletes it. So does an open upload, unless it has saved nothing for 24 hours by the server's clock. Until then, neither loses a page or a chunk, and a snapshot doesn't change at all.
+- As long as the store can save it, a laptop that's within its quota can begin an upload. Its pages are accepted if they pass the test of their order, and so are the chunks that it's asked for. It can finish whenever it owes none, and that leaves a snapshot with all of its pages and chunks.
+- Reading a snapshot gives the entries that were added, and for each chunk, bytes that match its name.
+- An upload is asked for exactly those chunks of a page that aren't stored, each once.
+- The space that's promised for deleting a backup is the size of the chunks that it uses and no other backup does. The deletion reports that figure, and its steps free exactly that much. An upload that claims one of those chunks in between keeps it.
+- Deletions are carried out one at a time, and one that's refused or has to wait changes nothing. Once they're done, no chunk is stored that no backup uses.
+- A list has each of its owner's backups once, and no others. Its total is the size of all the stored chunks.
+- Reading or deleting someone else's backup gets the same refusal as one that doesn't exist.
+
+**Of a connection:**
+- Each request is made in the name that the library found for its token, and a restore or a deletion is of the backup that it asked for.
+- It adds only to the upload that it began, and `FINISH` gets its `OK` only after the store has saved that upload as a snapshot.
+
+**Of the client:**
+- If a file stays as it is, and is read with no failure or warning, the chunks that are listed for it add up to the file, in order.
+- A cut falls within the limits on a chunk's size.
+
+## What's checked at run time
+- The server checks each chunk that arrives against its name. The client checks each one that's restored, and creates the folder only if all of them match.
+- The pool checks that the store's search for a chunk's holders gives no other chunk's. A total that overflows, or a page or chunk that's missing, is a panic, and saves nothing. Any of these ends one connection or one attempt to reclaim space, and the server goes on.
 
 ## What's only tested
-- Everything on the connection: signing in, passing on the right owner, parsing requests, and sending what the state returned. That includes `LIST` leaving no backup out.
+- Parsing requests, saving the entries that were sent, and writing the replies, including the whole of a restore's. Those replies are compared with a plain model.
 - That confirmed snapshots and deletions survive crashes, power failures and a failing disk.
-- That a listing which couldn't be restored is refused, and when a silent upload expires.
-- The rest of the client, and so the whole trip from a laptop's files back to files. At run time, it checks each restored chunk's hash, and creates the folder only if all of them match.
+- That the test of a page's order refuses just the listings that couldn't be restored.
+- That space is reclaimed, and a silent upload deleted, without being asked for.
+- The rest of the client, and so the whole trip from a laptop's files back to files. That includes walking the folder, sending the listing, and warning of just the files that change or can't be opened.
 
 On one test machine, a first backup of 6 GB ran at 70 MB/s, a repeat at about 300 MB/s and a restore at 400 MB/s, with the server in 160 MB of memory. Reclaiming those 6 GB took half a minute.
