@@ -731,6 +731,20 @@ test "a failing disk never leaves part of a file in a snapshot" {
   })
 }
 
+test "a snapshot restores even if it holds what a killed restore left behind" {
+  with_server(() => {
+    laptop = host("ann")
+    laptop.write_file("home/.partial-tree-of-photos/tree/a.jpg", "half")
+    laptop.write_file("home/thesis.txt", "kept")
+    expect run_client("ann", "backup home home").exit_code == 0
+
+    result = run_client("ann", "restore 1 --into copy")
+    expect (result.exit_code, result.stderr) == (0, "")
+    expect laptop.read_file("copy/.partial-tree-of-photos/tree/a.jpg") == "half"
+    expect laptop.read_file("copy/thesis.txt") == "kept"
+  })
+}
+
 test "a restore doesn't overwrite a folder" {
   with_server(() => {
     host("ann").write_file("home/a.txt", "old")
