@@ -1,4 +1,5 @@
 // These tests run the real main on a simulated network, disk and clock.
+import io
 import random
 import sim
 import server/scenarios {
@@ -742,6 +743,60 @@ test "a snapshot restores even if it holds what a killed restore left behind" {
     expect (result.exit_code, result.stderr) == (0, "")
     expect laptop.read_file("copy/.partial-tree-of-photos/tree/a.jpg") == "half"
     expect laptop.read_file("copy/thesis.txt") == "kept"
+  })
+}
+
+// The beginnings of names that a shell, a file system, git, the protocol or std treats specially.
+const odd_stems: List<Text> = [
+  "a", "A", " ", "-", "~", "...", "%2F", "\\", "\n", "\t", "é", "OK", "CON", "C:", ".git", ".GIT",
+  ".partial-", ".partial-tree-of-", ".PARTIAL-tree-of-",
+]
+
+fn odd_name(edit rng: random.Rng) -> Text {
+  stem = odd_stems[rng.below(odd_stems.size)]
+  endings: List<Text> = [
+    "",
+    ".",
+    " ",
+    "copy",
+    system.decode_file_name([0xff]),
+    "x".repeat(255 - stem.size),
+  ]
+  stem + endings[rng.below(endings.size)]
+}
+
+// Returns each path below a folder on Ann's laptop, with the contents if it's a file.
+fn tree_at(folder: Path) -> List<(Text, Text?)> {
+  host("ann").run_function(() => {
+    top = io.Folder.open_to_read(folder)
+    paths = top.walk("", _ => true).map(entry => entry.name).sorted()
+    paths.map(
+      path => (path, if top.stat(path)?.kind == :file { top.read_text(path) } else { none })
+    )
+  })
+}
+
+test "a tree comes back exactly as it was, whatever its names" {
+  with_server(() => {
+    var rng = random.new(each(0..4)), folders: List<Text> = [""], paths = Set<Text>()
+    host("ann").run_function(() => {
+      top = io.Folder.open_or_create("home")
+      for number in 0..150 {
+        path = folders[rng.below(folders.size)] + odd_name(edit rng)
+        if not paths.add(path) { continue }
+        if rng.below(4) == 0 {
+          top.make_folders(path)
+          folders.push("{path}/")
+        } else {
+          top.save(path, "{number}")
+        }
+      }
+    })
+
+    expect run_client("ann", "backup home home").exit_code == 0
+    expect run_client("ann", "restore 1 --into copy").stderr == ""
+    expect tree_at("copy").size == paths.size
+    expect tree_at("copy") == tree_at("home")
   })
 }
 
