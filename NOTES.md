@@ -26,3 +26,4 @@
 - A label has 1 to 100 letters, digits, dots, underscores or hyphens, and needn't be unique.
 - A connection is closed after 10 minutes of silence between requests, or a minute inside one.
 - The client restores only into a folder that doesn't exist yet.
+- A name that begins `.partial-tree-of-` is restored as `restoring-…`, and renamed just after the folder appears. A restore that's killed or fails at that moment leaves it so.

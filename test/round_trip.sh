@@ -21,6 +21,7 @@ stored_bytes() { client list | tail -1 | cut -d' ' -f4; }
 modes() { (cd "$1" && find . -mindepth 1 -printf '%m %p\0' | sort -z); }
 
 mkdir -p home/.git home/empty home/many "home/$(printf 'deep/%.0s' $(seq 200))"
+mkdir -p "home/$(printf '.partial-tree-of-a/%.0s' $(seq 200))"
 mkdir -m 700 home/private
 head -c 40000000 /dev/urandom > home/large
 head -c 3000000 /dev/zero > home/zeros
