@@ -1,4 +1,5 @@
 // These tests run the real main on a simulated network, disk and clock.
+import file_details
 import io
 import random
 import sim
@@ -797,6 +798,27 @@ test "a tree comes back exactly as it was, whatever its names" {
     expect run_client("ann", "restore 1 --into copy").stderr == ""
     expect tree_at("copy").size == paths.size
     expect tree_at("copy") == tree_at("home")
+  })
+}
+
+fn set_mode(path: Path, mode: Int) {
+  host("ann").run_function(() => file_details.chmod(path, mode))
+}
+
+fn mode_of(path: Path) -> Int {
+  metadata = host("ann").run_function(() => file_details.metadata(path, follow: false))
+  (metadata else panic("there's no such path")).mode
+}
+
+test "a file that only its folder kept private isn't restored for all to read" {
+  with_server(() => {
+    host("ann").write_file("home/docs/diary", "secret")
+    (original, restored, mode): (Path, Path, Int) =
+      each(("home", "copy", 0o700), ("home/docs", "copy/docs", 0o744))
+    set_mode(original, mode)
+    expect run_client("ann", "backup home home").exit_code == 0
+    expect run_client("ann", "restore 1 --into copy").exit_code == 0
+    expect mode_of(restored) == mode
   })
 }
 
