@@ -855,6 +855,21 @@ test "a restore gives nobody a right to a file that they didn't have, whatever t
   })
 }
 
+test "a read-only tree restores, even onto a disk that has no modes" {
+  with_server(() => {
+    laptop = host("ann")
+    laptop.write_file("home/docs/a.txt", "kept")
+    set_mode("home/docs/a.txt", 0o400)
+    set_mode("home/docs", 0o500)
+    expect run_client("ann", "backup home home").exit_code == 0
+
+    fixed_mode: Int? = each(none, some(0o777))
+    laptop.edit_disk(disk => disk.fixed_mode = fixed_mode)
+    expect run_client("ann", "restore 1 --into copy").exit_code == 0
+    expect laptop.read_file("copy/docs/a.txt") == "kept"
+  })
+}
+
 test "a restore doesn't overwrite a folder" {
   with_server(() => {
     host("ann").write_file("home/a.txt", "old")
@@ -874,6 +889,8 @@ test "the client restores nothing from a reply that's damaged or cut short" {
       (whole + "ERR missing\n", false),
       (whole + whole + "OK\n", false),
       (whole + "FILE 644 ../b\nOK\n", false),
+      (whole + "FOLDER 755 b\n{chunk_line("red")}redOK\n", false),
+      ("{chunk_line("red")}red{whole}OK\n", false),
       (whole, false),
     )
 
