@@ -703,6 +703,33 @@ test "a file that changes while it's read gets a warning, and doesn't cost the s
   })
 }
 
+// Writes over a file on Ann's laptop and then puts its time back, as `cp -p` and tag editors do.
+fn overwrite_keeping_time(path: Path, contents: Str) {
+  host("ann").run_function(() => {
+    before = file_details.metadata(path, follow: false) else panic("there's no such file")
+    host("ann").write_file(path.display(), contents)
+    file_details.set_times(path, before.modified, before.accessed)
+  })
+}
+
+test "a file that's half old and half new isn't passed as good because it kept its time" {
+  with_server(() => {
+    laptop = host("ann")
+    laptop.write_file("home/song", "a".repeat(600_000))
+    wait(1s)
+    (result, _) = sim.pause_at_file_operation(
+      each(1..30),
+      1m,
+      () => run_client("ann", "backup home home"),
+      _ => overwrite_keeping_time("home/song", "b".repeat(600_000)),
+    )
+
+    expect run_client("ann", "restore 1 --into copy").exit_code == 0
+    restored = laptop.read_file("copy/song") else ""
+    if restored.has('a') and restored.has('b') { expect result.exit_code == 3 }
+  })
+}
+
 test "a failing disk never leaves part of a file in a snapshot" {
   with_server(() => {
     laptop = host("ann")
