@@ -674,6 +674,15 @@ test "the client leaves out what it can't open, and says so" {
   })
 }
 
+// Writes over a file on Ann's laptop and then puts its time back, as `cp -p` and tag editors do.
+fn overwrite_keeping_time(path: Path, contents: Str) {
+  host("ann").run_function(() => {
+    before = file_details.metadata(path, follow: false) else panic("there's no such file")
+    host("ann").write_file(path.display(), contents)
+    file_details.set_times(path, before.modified, before.accessed)
+  })
+}
+
 test "a file that changes while it's read gets a warning, and doesn't cost the snapshot" {
   with_server(() => {
     laptop = host("ann")
@@ -681,13 +690,18 @@ test "a file that changes while it's read gets a warning, and doesn't cost the s
     second = each("b".repeat(20_000), first + "more", "a".repeat(100), "")
     laptop.write_file("home/changing", first)
     laptop.write_file("home/later", "kept")
+    wait(1s)
 
-    operation = each(1..=30)
+    (keeps_time, operation) = (each(false, true), each(1..=30))
     (result, change) = sim.pause_at_file_operation(
       operation,
       1m,
       () => run_client("ann", "backup home home"),
-      _ => laptop.write_file("home/changing", second),
+      _ => if keeps_time {
+        overwrite_keeping_time("home/changing", second)
+      } else {
+        laptop.write_file("home/changing", second)
+      },
     )
     if operation == 30 { expect change is none }  // So no operation was left out.
 
@@ -700,15 +714,6 @@ test "a file that changes while it's read gets a warning, and doesn't cost the s
       expect (result.exit_code, result.stderr)
         == (3, "client: home/changing changed while it was read\n")
     }
-  })
-}
-
-// Writes over a file on Ann's laptop and then puts its time back, as `cp -p` and tag editors do.
-fn overwrite_keeping_time(path: Path, contents: Str) {
-  host("ann").run_function(() => {
-    before = file_details.metadata(path, follow: false) else panic("there's no such file")
-    host("ann").write_file(path.display(), contents)
-    file_details.set_times(path, before.modified, before.accessed)
   })
 }
 
