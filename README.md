@@ -18,7 +18,7 @@ Then, as a laptop:
 
 In `list`, FREES is the space that deleting that backup would free. If a backup is interrupted, run it again within a day, and what the server saved isn't sent twice.
 
-A snapshot has files and folders with their modes, but no times or owners. A restore keeps the modes, except that only you can write, and you can always use a folder. The new folder itself is private, so `chmod` it if you want to share it. The client warns, finishes the snapshot and exits with 3 if it leaves out a link, a special file or something that it can't open, or if a file changed while it was read. The snapshot then has what was read of that file. A change is noticed by the file's size and time, so one that keeps both is missed. If an unchanged file can't be read to its end, the client exits with 1 and makes no snapshot.
+A snapshot has files and folders with their modes, but no times or owners. A restore keeps the modes, except that only you can write, and you can always use a folder. The new folder itself is private, so `chmod` it if you want to share it. The client warns, finishes the snapshot and exits with 3 if it leaves out a link, a special file or something that it can't open, or if a file changed while it was read. The snapshot then has what was read of that file. A change is noticed by the file's size and its times of modification and change, so renaming it or setting its mode counts too. One that moves none of those is missed, as can happen within a tick of the disk's clock or through a memory mapping. If an unchanged file can't be read to its end, the client exits with 1 and makes no snapshot.
 
 Nothing is encrypted, so use it on a network that you trust, or through a tunnel.
 

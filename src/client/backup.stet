@@ -86,16 +86,22 @@ fn Upload.add_file(edit self, item: Item, file: io.File) {
     }
   }
 
-  before = file.stat()
+  before = version_of(file)
   @add(:file(item))
   @summary.files += 1
   @add_contents(file) catch io.Error(failure) {
     // A read fails if the file has become shorter, which is a change like any other.
-    if file.stat() == before { fail failure }
+    if version_of(file) == before { fail failure }
     return @warn_of_change(file)
   }
 
-  if file.stat() != before { @warn_of_change(file) }
+  if version_of(file) != before { @warn_of_change(file) }
+}
+
+// A program can put back the time that it modified a file, but not the time of the latest change.
+fn version_of(file: io.File) -> (Int, system.FileTime, system.FileTime) {
+  metadata = file_details.metadata_of(file)
+  (metadata.size, metadata.modified, metadata.changed)
 }
 
 fn Upload.warn_of_change(edit self, file: io.File) {
