@@ -735,6 +735,39 @@ test "a file that's half old and half new isn't passed as good because it kept i
   })
 }
 
+// Backs up Ann's home from a disk that takes `delay` to reach each of these paths in it.
+fn back_up_slowly(paths: [Text], delay: Duration) -> CommandResult {
+  host("ann").set_disk_fault(:stalled("home/{paths[0]}"))
+  (result, _) = tasks.all(
+    () => {
+      command = "BACKUP_TOKEN={token_of("ann")} --server server:8090 backup home home"
+      client_process = host("ann").start_command(command, program: "client")
+      exit_code = client_process.wait_for_exit(day) else panic("the client hung")
+      CommandResult { exit_code, stdout: client_process.stdout(), stderr: client_process.stderr() }
+    },
+    () => {
+      for path in paths {
+        host("ann").set_disk_fault(:stalled("home/{path}"))
+        wait(delay)
+      }
+
+      host("ann").set_disk_fault(:ok)
+    },
+  )
+
+  result
+}
+
+test "a folder of small files on a slow mount can be backed up" {
+  with_server(() => {
+    paths = List.filled_by(70, number => number.zero_pad(2))
+    for path in paths { host("ann").write_file("home/{path}", "x") }
+    result = back_up_slowly(paths, 10s)
+    expect result.stderr == ""
+    expect result.stdout == "snapshot 1: 70 files, 70 bytes, 1 sent\n"
+  })
+}
+
 test "a failing disk never leaves part of a file in a snapshot" {
   with_server(() => {
     laptop = host("ann")
