@@ -768,6 +768,28 @@ test "a folder of small files on a slow mount can be backed up" {
   })
 }
 
+test "a backup finishes however long it takes, if the disk gives it an entry every few minutes" {
+  with_server(() => {
+    (count, delay) = each((1, 9m), (12, 59s), (12, 61s), (5, 8m))
+    paths = List.filled_by(count, number => number.zero_pad(2))
+    kind = each("file", "empty file", "folder")
+    host("ann").run_function(() => {
+      top = io.Folder.open_or_create("home")
+      for path in paths {
+        match kind {
+          "file" => top.save(path, path)
+          "empty file" => top.save(path, "")
+          else => top.make_folders(path)
+        }
+      }
+    })
+
+    expect back_up_slowly(paths, delay).stderr == ""
+    expect run_client("ann", "restore 1 --into copy").exit_code == 0
+    expect tree_at("copy") == tree_at("home")
+  })
+}
+
 test "a failing disk never leaves part of a file in a snapshot" {
   with_server(() => {
     laptop = host("ann")
