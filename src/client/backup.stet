@@ -12,6 +12,9 @@ import ./session { bad_reply, Session }
 // just once, and can't change between being listed and being sent.
 const max_page_bytes = 32 << 20
 
+// The server hangs up on a silent laptop, so a page that's slow to fill is sent as it is.
+const max_page_time = 1m
+
 pub data Summary {
   id: Int,
   files: Int = 0,
@@ -26,6 +29,7 @@ unique type Upload {
   page: List<Entry> = [],
   page_chunks: Map<ChunkId, List<u8>> = Map(),
   page_bytes: Int = 0,
+  page_started: MonotonicTime,
   earlier_pages: ProofOnly<List<Entry>> = proof_only([]),
 }
 
@@ -34,7 +38,7 @@ pub fn run(take session: Session, label: Label, top: io.Folder) -> Summary {
   session.send("BEGIN {label}\n")
   id = session.read_number("OK")
 
-  var upload = Upload { session, summary: Summary { id } }
+  var upload = Upload { session, summary: Summary { id }, page_started: Clock.monotonic() }
   upload.add_all(top, "", names)
   upload.send_page()
   upload.session.send("FINISH\n")
@@ -145,7 +149,8 @@ fn Upload.add(edit self, take entry: Entry) {
   claim if succeeds { @entries() == (old self).entries() + [old entry] }
 
   @page.push(entry)
-  if @page.size == max_page_entries or @page_bytes >= max_page_bytes { @send_page() }
+  is_full = @page.size == max_page_entries or @page_bytes >= max_page_bytes
+  if is_full or Clock.monotonic() - @page_started >= max_page_time { @send_page() }
 }
 
 fn Upload.send_page(edit self) {
@@ -171,6 +176,7 @@ fn Upload.send_page(edit self) {
   @page.clear()
   @page_chunks.clear()
   @page_bytes = 0
+  @page_started = Clock.monotonic()
 }
 
 // ## Terms for the claims
