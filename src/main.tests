@@ -370,6 +370,17 @@ test "an upload that keeps sending doesn't expire" {
   })
 }
 
+test "setting the server's clock ahead doesn't end an upload that's under way" {
+  with_server(() => {
+    id = begin("ann", "ann")
+    expect send("ann", add_file("a", ["red"]) + "red") == need(["red"]) + "OK\n"
+    move_clock(day)
+    wait(10s)
+    expect send("ann", "FINISH\n") == "OK\n"
+    expect_restore("ann", id, ["red"])
+  })
+}
+
 // ## Races and failures
 
 test "an upload that races the deletion of its chunk's only snapshot still restores" {
