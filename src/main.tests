@@ -381,6 +381,37 @@ test "setting the server's clock ahead doesn't end an upload that's under way" {
   })
 }
 
+test "an upload outlasts any time while it's connected, and expires however its connection ends" {
+  with_server(() => {
+    // The older upload is the one that stays, so it mustn't hold up the other's expiry.
+    _ = begin("stays", "ann")
+    _ = begin("goes", "ann")
+    expect send("goes", add_file("a", ["red"]) + "red") == need(["red"]) + "OK\n"
+    if each(true, false) {
+      expect send("goes", add_file("b", ["blue"])) == need(["blue"])
+    }
+
+    move_clock(each(day, day * 4000))
+    wait(10s)
+    sign_in("ann", "ann")
+    expect list("ann").1.size == 2
+
+    match each("closed", "refused", "silent") {
+      "closed" => close("goes")
+      "refused" => expect send("goes", "BAD\n").starts_with("ERR")
+      else => {
+        wait(6m)
+        expect send("stays", "ADD 1\nFILE 644 a\n") == need([])
+        _ = list("ann")
+        wait(6m)
+      }
+    }
+
+    wait(10s)
+    expect list("ann") == (0, ["1 upload 0 0"])
+  })
+}
+
 // ## Races and failures
 
 test "an upload that races the deletion of its chunk's only snapshot still restores" {
@@ -594,7 +625,7 @@ test "two laptops' replies agree with a model, through deletions, expiries and p
       } else if choice == 1 {
         move_clock(day)
         wait(10s)
-        backups.retain(backup => backup.stage is :finished)
+        backups.retain(backup => backup.stage is not :cut_off)
       } else if index >= backups.size {
         owner = owners[rng.below(2)]
         expect begin("upload {next_id}", owner) == next_id
@@ -604,6 +635,9 @@ test "two laptops' replies agree with a model, through deletions, expiries and p
         ModelBackup { id, owner, .. } = backups[index]
         expect send(owner, "DELETE {id}\n") == "OK {freed_by(backups, id)}\n"
         _ = backups.remove(index)
+      } else if choice < 8 and backups[index].stage is :open {
+        close("upload {backups[index].id}")
+        backups[index].stage = :cut_off
       } else if backups[index].stage is :open {
         stored = in_use(backups)
         continue_upload(edit backups[index], stored, edit rng)
