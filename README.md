@@ -42,7 +42,7 @@ The proofs take the store's word for what its tables do and for when a change is
 
 **Of the server's state,** after every change that it can make, however uploads and deletions are interleaved:
 - Every chunk that a snapshot or an open upload has listed is stored, apart from those that the upload has been asked for and not yet sent. A stored chunk's bytes match its hash and size.
-- A snapshot goes only when its owner deletes it. So does an open upload, unless it has saved nothing for 24 hours by the server's clock. Until then, neither loses a page or a chunk, and a snapshot doesn't change at all.
+- A snapshot goes only when its owner deletes it. So does an open upload, unless it has saved nothing for 24 hours by the server's clock. An expiry also spares the uploads that it's told are still connected, but finding those is only tested. While a backup is there, it loses no page or chunk, and a snapshot doesn't change at all.
 - As long as the store can save it, a laptop that's within its quota can begin an upload. Its pages are accepted if they pass the test of their order, and so are the chunks that it's asked for. It can finish whenever it owes none, and that leaves a snapshot with all of its pages and chunks.
 - Reading a snapshot gives the entries that were added, and for each chunk, bytes that match its name.
 - An upload is asked for exactly those chunks of a page that aren't stored, each once.

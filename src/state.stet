@@ -349,32 +349,36 @@ pub fn State.delete(edit self, owner: Str, id: BackupId) -> Int? {
   @pool.own_bytes(id)
 }
 
-// Returns the upload that has been silent longest, if that's too long.
-pub fn State.abandoned_upload(self, now: Moment) -> BackupId? {
-  claim if result is some(id) { @is_abandoned(id, now) }
+// Of the uploads with no connection, returns the one that has been silent longest, if that's too
+// long.
+pub fn State.abandoned_upload(self, now: Moment, connected: [BackupId]) -> BackupId? {
+  claim if result is some(id) { @is_abandoned(id, now) and not connected.has(id) }
   claim if result is none {
-    every id: BackupId { not @is_abandoned(id, now) }
+    every id: BackupId { not @is_abandoned(id, now) or connected.has(id) }
   }
 
-  @backups.all_by(it => it.last_active).through(now - upload_lifetime).limit(1).keys().first()
+  silent = @backups.all_by(it => it.last_active).through(now - upload_lifetime).keys()
+  silent.first_where(id => not connected.has(id))
 }
 
-pub fn State.delete_abandoned_upload(edit self, now: Moment) {
+pub fn State.delete_abandoned_upload(edit self, now: Moment, connected: [BackupId]) {
   claim @is_sound_after(old self)
 
-  // It leaves alone every snapshot, and every upload that saved anything in the last day.
+  // It leaves alone every snapshot, and every upload that's connected or saved anything in the last
+  // day.
   claim every id: BackupId {
     identical(@backups.row(id), (old @backups).row(id))
-      or (@backups.row(id) is none and (old self).is_abandoned(id, now))
+      or (@backups.row(id) is none and (old self).is_abandoned(id, now) and not connected.has(id))
   }
 
   // It waits its turn, so that it can't disturb what another deletion promised.
   claim if (old self).is_reclaiming() { identical(self, old self) }
-  claim if not (old self).is_reclaiming() and (old self).abandoned_upload(now) is some(id) {
+  claim if not (old self).is_reclaiming()
+      and (old self).abandoned_upload(now, connected) is some(id) {
     @has_lost(old self, id) and @is_only_reclaiming(id)
   }
 
-  if not @is_reclaiming() and @abandoned_upload(now) is some(id) { @discard(id) }
+  if not @is_reclaiming() and @abandoned_upload(now, connected) is some(id) { @discard(id) }
 }
 
 fn State.discard(edit self, id: BackupId) {

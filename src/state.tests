@@ -67,12 +67,12 @@ test "an abandoned upload isn't deleted during another deletion" {
   later = now + upload_lifetime
 
   expect state.delete("ann", 2) == 0
-  state.delete_abandoned_upload(later)
-  expect state.abandoned_upload(later) == 1
+  state.delete_abandoned_upload(later, [])
+  expect state.abandoned_upload(later, []) == 1
 
   state.reclaim_page()
-  state.delete_abandoned_upload(later)
-  expect state.abandoned_upload(later) is none
+  state.delete_abandoned_upload(later, [])
+  expect state.abandoned_upload(later, []) is none
 }
 
 test "an upload expires a whole day after it last saved anything, and takes no other with it" {
@@ -94,7 +94,7 @@ test "an upload expires a whole day after it last saved anything, and takes no o
   )
 
   for _ in 0..3 {
-    state.delete_abandoned_upload(time)
+    state.delete_abandoned_upload(time, [])
     state.reclaim_page()
   }
 

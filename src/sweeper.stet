@@ -2,6 +2,7 @@
 import tasks
 import server/rules
 import /share/protocol { BackupId }
+import ./connected { Connected }
 import ./state { database, State }
 
 const period = 5s
@@ -26,10 +27,14 @@ pub fn run() {
 
 fn sweep() {
   finish_reclaiming()
-  while database.state().abandoned_upload(Clock.now()) is not none {
+  loop {
+    // This can't go stale: an upload is connected before it holds a chunk, and never reconnects.
+    connected = Connected.ids()
+    if database.state().abandoned_upload(Clock.now(), connected) is none { return }
+
     database.change(rules.no_caller(), (state, tx) => {
       tx.allow_when_full()
-      state.delete_abandoned_upload(tx.now)
+      state.delete_abandoned_upload(tx.now, connected)
     })
 
     finish_reclaiming()

@@ -12,6 +12,7 @@ import server/store
 import /share/chunk { Chunk, ChunkId }
 import /share/listing { Entry }
 import /share/protocol { BackupId, EntryCount, Label, Refusal, Request }
+import ./connected { Connected }
 import ./state { database, Listed, Report, State }
 import ./sweeper
 
@@ -140,6 +141,7 @@ fn upload(edit connection: Connection, owner: Str, label: Label) {
   }
 
   id = database.change(rules.no_caller(), (state, tx) => state.begin(owner, label, tx.now))
+  _attachment = Connected.add(id)
   connection.send("OK {id}\n")
   loop {
     match read_request(edit connection) {
