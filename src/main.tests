@@ -835,6 +835,28 @@ test "a backup finishes however long it takes, if the disk gives it an entry eve
   })
 }
 
+// Restores Ann's first snapshot to usb/copy, on a disk that takes `delay` to answer.
+fn restore_slowly(delay: Duration) -> (Int?, Text) {
+  laptop = host("ann")
+  laptop.write_file("usb/other", "")
+  laptop.set_disk_fault(:stalled("usb"))
+  command = "BACKUP_TOKEN={token_of("ann")} --server server:8090 restore 1 --into usb/copy"
+  client_process = laptop.start_command(command, program: "client")
+  wait(delay)
+  expect client_process.exit_code() is none
+  laptop.set_disk_fault(:ok)
+  (client_process.wait_for_exit(1m), client_process.stderr())
+}
+
+test "a snapshot can be restored onto a slow mount" {
+  with_server(() => {
+    host("ann").write_file("home/mail", "x".repeat(600_000))
+    expect run_client("ann", "backup home home").exit_code == 0
+    expect restore_slowly(2m) == (0, "")
+    expect tree_at("usb/copy") == tree_at("home")
+  })
+}
+
 test "a failing disk never leaves part of a file in a snapshot" {
   with_server(() => {
     laptop = host("ann")
