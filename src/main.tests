@@ -221,6 +221,44 @@ test "only its owner can restore a snapshot, and only once it's finished" {
   })
 }
 
+// A hang-up loses what's still in the server's socket, so it mustn't come after the last send
+// either.
+test "a laptop has a day to take each part of a restore, including the last, and no longer" {
+  with_server(() => {
+    // The first of these fits in the connection, and the others make the server wait.
+    (count, size) = each((1, 10), (1, 100_000), (3, 200_000))
+    pieces = List.filled_by(count, number => "{number}".repeat(size))
+    id = back_up("ann", "ann", as_strs(pieces), as_strs(pieces))
+    delay = each(61s, 15m, 23h, 25h)
+    _ = write_bytes("ann", "RESTORE {id}\n", 0s)
+    wait(delay)
+
+    reply = write_bytes("ann", "", 30s)
+    expect reply.is_closed() == (delay > day)
+    if delay < day {
+      expect reply.bytes().utf8_lossy() == restored_file("a", as_strs(pieces)) + "OK\n"
+
+      // The next request puts the connection back on its usual 10 minutes.
+      _ = list("ann")
+      wait(15m)
+      expect write_bytes("ann", "", 1s).is_closed()
+    }
+  })
+}
+
+test "a restore that isn't being read doesn't hold up a shutdown" {
+  with_server(() => {
+    piece = "a".repeat(200_000)
+    id = back_up("ann", "ann", [piece], unknown: [piece])
+    _ = write_bytes("ann", "RESTORE {id}\n", 0s)
+    wait(1s)
+    since = checkpoint()
+    send_sigterm()
+    expect since.exit_codes() == [0]
+    expect checkpoint().at - since.at < 5000
+  })
+}
+
 // ## Deleting
 
 test "a deletion frees what was promised, and leaves what others use" {
