@@ -24,6 +24,7 @@
 - Someone else's backup is refused as `missing`, but every laptop can see the total that the server stores, and can tell from the ids how many backups others have begun.
 - A laptop may have 10,000 backups. There's no quota on bytes, so one laptop can fill the disk.
 - A label has 1 to 100 letters, digits, dots, underscores or hyphens, and needn't be unique.
-- A connection is closed after 10 minutes of silence between requests, or a minute inside one. So a backup may fail if the laptop takes over 9 minutes to find its next file, folder or chunk.
+- A connection is closed after 10 minutes of silence between requests, or a minute inside a request. So a backup may fail if the laptop takes over 9 minutes to find its next file, folder or chunk.
+- The server waits a day for a laptop to read more of a reply, and for its next request after a restore, since its disk may be slow.
 - The client restores only into a folder that doesn't exist yet.
 - A name that begins `.partial-tree-of-` is restored as `restoring-…`, and renamed just after the folder appears. A restore that's killed or fails at that moment leaves it so.

@@ -23,9 +23,14 @@ const batch_size = 4 << 20
 
 const send_size = 64 << 10  // A restore sends about this many bytes at a time, or a larger chunk.
 
+// How long a restore waits for its laptop. The sockets hold megabytes, which may be tens of
+// thousands of files, so a laptop that's busy writing those to a slow disk looks silent for hours.
+const restore_timeout = 24h
+
 pub const options: listener.Options = listener.Options {
   idle_timeout: 10m,
   read_timeout: 1m,
+  write_timeout: restore_timeout,
   shutdown_timeout: 4s,
   memory_per_connection: 4 * batch_size,
 }
@@ -72,7 +77,16 @@ fn converse(edit connection: Connection, tokens: config.Tokens) {
 
   owner = sign_in(edit connection, tokens)
   loop {
-    respond(edit connection, owner, read_request(edit connection))
+    request = read_request(edit connection)
+
+    // Hanging up after a restore would lose whatever the laptop hasn't taken from the socket yet.
+    connection.idle_timeout = if request is :restore(_) {
+      restore_timeout
+    } else {
+      options.idle_timeout
+    }
+
+    respond(edit connection, owner, request)
   }
 }
 
