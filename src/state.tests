@@ -101,6 +101,24 @@ test "an upload expires a whole day after it last saved anything, and takes no o
   expect state.backups.all().keys().map(id => Int(id)) == left
 }
 
+// If each expiry looked at all of the others, this would run far past a test's limit.
+test "the uploads of several laptops that used up their quotas expire quickly" {
+  var state = State {}, expired = 0
+  for owner in ["ann", "bo", "cy"] {
+    for _ in 0..max_backups_per_owner { _ = state.begin(owner, "home", now) }
+  }
+
+  later = now + upload_lifetime
+  while state.abandoned_upload(later, [1]) is not none {
+    state.delete_abandoned_upload(later, [1])
+    state.reclaim_page()
+    expired += 1
+  }
+
+  expect expired == 3 * max_backups_per_owner - 1
+  expect state.backups.has(1)
+}
+
 // ## A damaged state
 
 // Saves a snapshot, and a deletion that no change of the server's could have left.
