@@ -357,8 +357,16 @@ pub fn State.abandoned_upload(self, now: Moment, connected: [BackupId]) -> Backu
     every id: BackupId { not @is_abandoned(id, now) or connected.has(id) }
   }
 
-  silent = @backups.all_by(it => it.last_active).through(now - upload_lifetime).keys()
-  silent.first_where(id => not connected.has(id))
+  // This is asked again for each upload that expires, so it mustn't list them all.
+  for row in @backups.all_by(it => it.last_active).through(now - upload_lifetime) {
+    invariant every id: BackupId {
+      if @is_abandoned(id, now) { connected.has(id) or _rest.rows_left().has(id) }
+    }
+
+    if not connected.has(row.key()) { return row.key() }
+  }
+
+  none
 }
 
 pub fn State.delete_abandoned_upload(edit self, now: Moment, connected: [BackupId]) {
