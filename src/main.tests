@@ -1072,6 +1072,23 @@ test "a restore doesn't overwrite a folder" {
   })
 }
 
+test "a restore that's refused because another is under way doesn't pass for one with warnings" {
+  with_server(() => {
+    host("ann").write_file("home/a.txt", "kept")
+    expect run_client("ann", "backup home home").exit_code == 0
+
+    // The first restore waits for a server that has stopped answering.
+    listen_at("impostor", 9000)
+    command = "BACKUP_TOKEN=x --server server:9000 restore 1 --into copy"
+    _ = host("ann").start_command(command, program: "client")
+    expect send("impostor", "") == "LOGIN x\n"
+    expect send("impostor", "OK\n") == "RESTORE 1\n"
+
+    result = run_client("ann", "restore 1 --into copy")
+    expect (result.exit_code, result.stderr) == (1, "error: \"copy\": it's busy\n")
+  })
+}
+
 test "the client restores nothing from a reply that's damaged or cut short" {
   with_server(() => {
     whole = restored_file("a", ["red"])
