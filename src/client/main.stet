@@ -55,6 +55,10 @@ fn delete(edit server: Session, id: BackupId) {
 }
 
 pub fn main() -> u8 {
+  // A failure that left main would get an exit code of the library's choosing, which can be 3.
+  claim succeeds
+  claim if succeeds and result == 3 { backup.run returned _ }
+
   options = cli.read<Options>("client") catch e { return cli.report(e) }
   token = settings.secret("BACKUP_TOKEN") else return io.report(2, "client: set BACKUP_TOKEN")
   var server = session.open(options.server, token)
