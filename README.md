@@ -58,6 +58,7 @@ The proofs take the store's word for what its tables do and for when a change is
 **Of the client:**
 - If a file stays as it is, and is read with no failure or warning, the chunks that are listed for it add up to the file, in order.
 - A cut falls within the limits on a chunk's size.
+- It exits with 3 only after a backup that ran to its end, and never for a failure.
 
 ## What's checked at run time
 - The server checks each chunk that arrives against its name. The client checks each one that's restored, and creates the folder only if all of them match.

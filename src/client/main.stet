@@ -54,13 +54,7 @@ fn delete(edit server: Session, id: BackupId) {
   Console.print("freed {server.read_number("OK")} bytes")
 }
 
-pub fn main() -> u8 {
-  // A failure that left main would get an exit code of the library's choosing, which can be 3.
-  claim succeeds
-  claim if succeeds and result == 3 { backup.run returned _ }
-
-  options = cli.read<Options>("client") catch e { return cli.report(e) }
-  token = settings.secret("BACKUP_TOKEN") else return io.report(2, "client: set BACKUP_TOKEN")
+fn run(options: Options, token: settings.Secret) -> u8 {
   var server = session.open(options.server, token)
   match options.command {
     :backup(label, folder) => return back_up(server, label, folder.path())
@@ -70,4 +64,14 @@ pub fn main() -> u8 {
   }
 
   0
+}
+
+pub fn main() -> u8 {
+  // A failure that left main would get an exit code of the library's choosing, which can be 3.
+  claim succeeds
+  claim if succeeds and result == 3 { backup.run returned _ }
+
+  options = cli.read<Options>("client") catch e { return cli.report(e) }
+  token = settings.secret("BACKUP_TOKEN") else return io.report(2, "client: set BACKUP_TOKEN")
+  run(options, token) catch e { io.report(1, "error: {e}") }
 }
