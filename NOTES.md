@@ -1,9 +1,14 @@
 # Notes
 
 ## Open questions
-- **May a laptop get a chunk just by naming it?** The server asks only for chunks that it doesn't have, so a signed-in caller who knows a chunk's hash can learn that somebody stored it, and can restore it. We took the office's laptops to trust each other that far.
+- **May a laptop get a chunk just by naming it?** The server asks only for chunks that it doesn't have, so a signed-in caller who knows a chunk's hash can learn that somebody stored it, and can restore it. That includes guessing a short file, such as a line with a salary, at 1,000 guesses a request. We took the office's laptops to trust each other that far. Sharing chunks only within a laptop would stop it, and lose most of the saving.
 - **Does "never seen" include chunks that were reclaimed?** We took it to mean "doesn't have now". A reclaimed chunk is asked for again, and two uploads that list a new chunk at the same time are both asked for it. It's stored once.
 - **Who decides that a snapshot is old?** The spec gives no age, so a snapshot stays until its owner deletes it.
+- **Should the server reread a chunk before it tells a laptop not to send it?** It doesn't. So if its own disk has damaged a chunk, a new backup that uses it is still confirmed, and can't be restored. Rereading would fail that backup, but make each repeat read all of its data on the server. Either way, only a copy of the data folder can mend the damage.
+- **Should one bad file stop a backup?** A file that opens but can't be read to its end, as with a bad sector, means no snapshot until it's moved away. We preferred that to keeping part of a file. Leaving it out with a warning would need a way to take back an entry.
+- **Should one bad name stop a restore?** A restore is all or nothing, so a snapshot with both `Makefile` and `makefile` can't be restored onto a disk that ignores case. It could rename one, with a warning.
+- **Should a file that another program has open for writing get a warning?** It doesn't, so one that's changed through a memory mapping, as some databases are, can be saved half old and half new with no warning. The alternative warns of every open log too.
+- **Should a laptop have a quota of bytes?** It has none, so one laptop can fill the disk, which stops everyone's backups until space is freed.
 
 ## Rules that must always hold
 1. A snapshot that I was told is finished restores byte for byte, even after a crash.
@@ -22,7 +27,7 @@
 - Only the connection that began an upload can add to it. Once that has ended, the upload is deleted if it has saved nothing for 24 hours. That's by the server's clock, so after it's set a day ahead, an interrupted backup has to send its chunks again.
 - If a snapshot is deleted while it's being restored, the restore may end with `ERR missing`. One that ends with `OK` is whole.
 - Someone else's backup is refused as `missing`, but every laptop can see the total that the server stores, and can tell from the ids how many backups others have begun.
-- A laptop may have 10,000 backups. There's no quota on bytes, so one laptop can fill the disk.
+- A laptop may have 10,000 backups.
 - A label has 1 to 100 letters, digits, dots, underscores or hyphens, and needn't be unique.
 - A connection is closed after 10 minutes of silence between requests, or a minute inside a request. So a backup may fail if the laptop takes over 9 minutes to find its next file, folder or chunk.
 - The server waits a day for a laptop to read more of a reply, and for its next request after a restore, since its disk may be slow.

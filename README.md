@@ -38,7 +38,7 @@ A request is a line of words. A refusal is `ERR word` (share/protocol.stet expla
 An entry is `FOLDER mode path`, `FILE mode path` or `CHUNK sha256 size`, and a file's chunks follow it. A mode is octal, a hash is hex, a path is percent-encoded and has at most 4,096 bytes, and a chunk has 1 to 262,144. Entries go depth first, with each folder's names in the order of their bytes.
 
 ## What's proved
-The proofs take the store's word for what its tables do and for when a change is saved, and the library's for SHA-256. They're about a state that began empty and that only this server has changed, and they don't rule out a panic.
+The proofs take the store's word for what its tables do and for when a change is saved, and the library's for SHA-256. So they don't cover a disk that damages what it has saved. They're about a state that began empty and that only this server has changed, and they don't rule out a panic.
 
 **Of the server's state,** after every change that it can make, however uploads and deletions are interleaved:
 - Every chunk that a snapshot or an open upload has listed is stored, apart from those that the upload has been asked for and not yet sent. A stored chunk's bytes match its hash and size.
@@ -69,6 +69,7 @@ The proofs take the store's word for what its tables do and for when a change is
 - That confirmed snapshots and deletions survive crashes, power failures and a failing disk.
 - That the test of a page's order refuses just the listings that couldn't be restored.
 - That space is reclaimed, and a silent upload deleted, without being asked for.
+- That the server waits for a laptop whose disk is slow.
 - The rest of the client, and so the whole trip from a laptop's files back to files. That includes walking the folder, sending the listing, and warning of just the files that change or can't be opened.
 
 On one test machine, a first backup of 6 GB ran at 70 MB/s, a repeat at about 300 MB/s and a restore at 400 MB/s, with the server in 160 MB of memory. Reclaiming those 6 GB took half a minute.
