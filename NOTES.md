@@ -1,14 +1,8 @@
 # Notes
 
 ## Open questions
-- **May a laptop get a chunk just by naming it?** The server asks only for chunks that it doesn't have, so a signed-in caller who knows a chunk's hash can learn that somebody stored it, and can restore it. That includes guessing a short file, such as a line with a salary, at 1,000 guesses a request. We took the office's laptops to trust each other that far. Sharing chunks only within a laptop would stop it, and lose most of the saving.
-- **Does "never seen" include chunks that were reclaimed?** We took it to mean "doesn't have now". A reclaimed chunk is asked for again, and two uploads that list a new chunk at the same time are both asked for it. It's stored once.
-- **Who decides that a snapshot is old?** The spec gives no age, so a snapshot stays until its owner deletes it.
 - **Should the server reread a chunk before it tells a laptop not to send it?** It doesn't. So if its own disk has damaged a chunk, a new backup that uses it is still confirmed, and can't be restored. Rereading would fail that backup, but make each repeat read all of its data on the server. Either way, only a copy of the data folder can mend the damage.
 - **Should one bad file stop a backup?** A file that opens but can't be read to its end, as with a bad sector, means no snapshot until it's moved away. We preferred that to keeping part of a file. Leaving it out with a warning would need a way to take back an entry.
-- **Should one bad name stop a restore?** A restore is all or nothing, so a snapshot with both `Makefile` and `makefile` can't be restored onto a disk that ignores case. It could rename one, with a warning.
-- **Should a file that another program has open for writing get a warning?** It doesn't, so one that's changed through a memory mapping, as some databases are, can be saved half old and half new with no warning. The alternative warns of every open log too.
-- **Should a laptop have a quota of bytes?** It has none, so one laptop can fill the disk, which stops everyone's backups until space is freed.
 
 ## Rules that must always hold
 1. A snapshot that I was told is finished restores byte for byte, even after a crash.
@@ -20,6 +14,7 @@
 
 ## Other rules
 - Space is counted in the chunks' own bytes, without listings or the store's overhead. The store's files shrink a little later, as it merges them, and traces of deleted data can stay in them for 90 days.
+- Two uploads that list a new chunk at the same time are both asked for it. It's stored once.
 - An open upload counts as a user of the chunks that it has sent or was told not to send, so it can lower what deleting a snapshot frees. It's listed, and can be deleted, like a snapshot.
 - A promise is for the moment that it's made. `DELETE` replies with the figure as of the deletion.
 - While a deletion's space is being reclaimed, `LIST` and `DELETE` wait, so that their figures are exact. Uploads and restores don't.

@@ -20,7 +20,14 @@ In `list`, FREES is the space that deleting that backup would free. If a backup 
 
 A snapshot has files and folders with their modes, but no times or owners. A restore keeps the modes, except that only you can write, and you can always use a folder. The new folder itself is private, so `chmod` it if you want to share it. The client warns, finishes the snapshot and exits with 3 if it leaves out a link, a special file or something that it can't open, or if a file changed while it was read. The snapshot then has what was read of that file. A change is noticed by the file's size and its times of modification and change, so renaming it or setting its mode counts too. One that moves none of those is missed, as can happen within a tick of the disk's clock or through a memory mapping. If an unchanged file can't be read to its end, the client exits with 1 and makes no snapshot.
 
-Nothing is encrypted, so use it on a network that you trust, or through a tunnel.
+## Limits
+- Nothing is encrypted, so use it on a network that you trust, or through a tunnel.
+- A signed-in laptop can get any chunk that it can name or guess, so laptops that share a server must trust each other that far.
+- The server asks for any chunk that it doesn't have now, even one that it once had and reclaimed.
+- A snapshot stays until its owner deletes it.
+- A restore is all or nothing, so names that differ only in case need a disk that tells them apart.
+- A file that's merely open for writing gets no warning. Close a database before backing it up.
+- There's no quota of bytes, so one laptop can fill the server's disk.
 
 ## The protocol
 A request is a line of words. A refusal is `ERR word` (share/protocol.stet explains each), and ends the connection.
