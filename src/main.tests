@@ -4,8 +4,8 @@ import io
 import random
 import sim
 import server/scenarios {
-  CommandResult, checkpoint, close, day, host, listen_at, move_clock, power_loss, read_file,
-  run_command, send_sigterm, set_disk_fault, start, wait, write_bytes,
+  CommandResult, checkpoint, close, day, host, listen_at, main_host, move_clock, power_loss,
+  read_file, run_command, send_sigterm, set_disk_fault, start, wait, write_bytes,
 }
 import /share/chunk { ChunkId }
 import ./client/main as client
@@ -571,6 +571,78 @@ test "a full disk refuses an upload, but not a restore" {
     set_disk_fault(:ok)
     wait(10s)
     _ = back_up("bo again", "bo", ["blue"], unknown: ["blue"])
+  })
+}
+
+// ## A damaged store
+
+// Text that doesn't compress, so that it can be found in the store's files.
+fn noise(seed: Int, size: Size) -> Text {
+  var rng = random.new(seed)
+  List.filled_by(size, _ => u8(48 + rng.below(75))).utf8_lossy()
+}
+
+// Has the store rewrite its files, as it does each month, and then forget what it has in memory.
+fn move_rows_to_files() {
+  move_clock(day * 31)
+  wait(2m)
+  start([])
+}
+
+fn table_files() -> List<(Text, List<u8>)> {
+  main_host().edit_disk(disk => {
+    disk.files.filter_map((path, bytes) => if path.ends_with(".table") {
+      (path, bytes)
+    } else {
+      none
+    })
+  })
+}
+
+fn flip_bit(path: Str, at: Size) {
+  sim.allow_panics(100)  // The store stops each read of a damaged row with one.
+  main_host().edit_disk(disk => {
+    edit bytes = disk.files.get(path) else panic("there's no such file")
+    bytes[at] ^= 1
+  })
+}
+
+// Flips a bit of this stored text while the server is stopped, and returns the file as it was.
+fn damage(piece: Str) -> (Text, List<u8>) {
+  move_rows_to_files()
+  send_sigterm()
+  for (path, bytes) in table_files() {
+    at = bytes.find_bytes(piece) else continue
+    flip_bit(path, at + piece.size / 2)
+    start([])
+    return (path, bytes)
+  }
+
+  panic("the piece is in none of the store's tables")
+}
+
+test "a restore that meets a damaged chunk says so, where an entry would begin" {
+  with_server(() => {
+    (good, bad) = (noise(1, 70_000), noise(2, 70_000))
+    id = back_up("uploader", "ann", [good, bad], unknown: [good, bad])
+    _ = damage(bad)
+    sign_in("ann", "ann")
+    expect send("ann", "RESTORE {id}\n").strip_prefix(restored_file("a", [good])) == "ERR damaged\n"
+  })
+}
+
+test "a request that waits for a damaged chunk to be reclaimed says so, and restores go on" {
+  with_server(() => {
+    (good, bad) = (noise(1, 70_000), noise(2, 70_000))
+    _ = back_up("first", "ann", [bad], unknown: [bad])
+    _ = back_up("second", "bo", [good], unknown: [good])
+    _ = damage(bad)
+    for owner in ["ann", "bo"] { sign_in(owner, owner) }
+    expect send("ann", "DELETE 1\n") == "OK 70000\n"
+    wait(each(0s, 10s))
+    expect_refusal("ann", "LIST\n", "damaged")
+    expect_restore("bo", 2, [good])
+    expect_refusal("bo", "DELETE 2\n", "damaged")
   })
 }
 
