@@ -646,6 +646,58 @@ test "a request that waits for a damaged chunk to be reclaimed says so, and rest
   })
 }
 
+// Sends requests on a new connection. Expects their right answer, or else its first few parts and
+// then ERR damaged, and returns whether it was that refusal.
+fn is_refused_as_damaged(requests: Str, answer: [Text]) -> Bool {
+  sign_in("asker", "ann")
+  reply = send("asker", requests)
+  close("asker")
+  if reply == answer.join("") { return false }
+
+  var rest = reply[..]
+  for part in answer[..answer.size - 1] { rest = rest.strip_prefix(part) else break }
+  expect rest == "ERR damaged\n"
+  true
+}
+
+test "wherever the store is damaged, a request gets its right answer or ERR damaged" {
+  with_server(() => {
+    // With chunks this small, the listing and the records of who holds them fill most of the file.
+    pieces = List.filled_by(300, seed => noise(seed, 40))
+    _ = back_up("uploader", "ann", as_strs(pieces), unknown: as_strs(pieces))
+    move_rows_to_files()
+    [(path, bytes)] = table_files() else panic("so few rows fit in one file")
+    flip_bit(path, bytes.size * each(1..16) / 16)
+
+    entries = ["FILE 644 a\n"] + pieces.map(piece => chunk_line(piece) + piece)
+    upload = "BEGIN home\n{add_file("a", as_strs(pieces))}FINISH\n"
+    refusals = [
+      is_refused_as_damaged("RESTORE 1\n", entries + ["OK\n"]),
+      is_refused_as_damaged(upload, ["OK 2\n", need([]), "OK\n"]),
+      is_refused_as_damaged("DELETE 2\nDELETE 1\nLIST\n", ["OK 0\n", "OK 12000\n", "OK 0 0\n"]),
+    ]
+
+    // Only damage to what the store read as it started is met by none of those.
+    if not refusals.has(true) {
+      since = checkpoint()
+      start([])
+      expect since.exit_codes() == [0, 4]
+    }
+  })
+}
+
+test "a sector that the server can't read counts as damage" {
+  with_server(() => {
+    piece = noise(1, 20_000)
+    id = back_up("uploader", "ann", [piece], unknown: [piece])
+    move_rows_to_files()
+    sign_in("ann", "ann")
+    sim.allow_panics(1)
+    main_host().edit_disk(disk => disk.failing_calls = List.filled(50, 0))
+    expect_refusal("ann", "RESTORE {id}\n", "damaged")
+  })
+}
+
 // ## A model
 
 // The sizes are powers of two, so a total shows which pieces it counted.
