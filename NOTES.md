@@ -18,7 +18,8 @@
 - An open upload counts as a user of the chunks that it has sent or was told not to send, so it can lower what deleting a snapshot frees. It's listed, and can be deleted, like a snapshot.
 - A promise is for the moment that it's made. `DELETE` replies with the figure as of the deletion.
 - While a deletion's space is being reclaimed, `LIST` and `DELETE` wait, so that their figures are exact. Uploads and restores don't.
-- If reclaiming a deletion's space fails, the server logs that and tries again every 5 seconds. `LIST` and `DELETE` fail for as long as it does.
+- If reclaiming a deletion's space fails, the server logs that and tries again every 5 seconds. `LIST` and `DELETE` fail for as long as it does, for every laptop, and with `ERR damaged` if it meets damage.
+- Once a damaged file has stopped the store's writes, a request that only waited to write gets `ERR failed`, since the store doesn't say why it can't.
 - Only the connection that began an upload can add to it. Once that has ended, the upload is deleted if it has saved nothing for 24 hours. That's by the server's clock, so after it's set a day ahead, an interrupted backup has to send its chunks again.
 - If a snapshot is deleted while it's being restored, the restore may end with `ERR missing`. One that ends with `OK` is whole.
 - Someone else's backup is refused as `missing`, but every laptop can see the total that the server stores, and can tell from the ids how many backups others have begun.

@@ -69,11 +69,12 @@ The proofs take the store's word for what its tables do and for when a change is
 
 ## What's checked at run time
 - The server checks each chunk that arrives against its name. The client checks each one that's restored, and creates the folder only if all of them match.
-- The pool checks that the store's search for a chunk's holders gives no other chunk's. A total that overflows, or a page or chunk that's missing, is a panic, and saves nothing. Any of these ends one connection or one attempt to reclaim space, and the server goes on.
+- The pool checks that the store's search for a chunk's holders gives no other chunk's. A total that overflows, or a page or chunk that's missing, is a panic, and saves nothing. Any of these ends one connection, with `ERR failed`, or one attempt to reclaim space, and the server goes on.
 
 ## What's only tested
 - Parsing requests, saving the entries that were sent, and writing the replies, including the whole of a restore's. Those replies are compared with a plain model.
 - That confirmed snapshots and deletions survive crashes, power failures and a failing disk.
+- That a request that meets damaged data gets `ERR damaged`.
 - That the test of a page's order refuses just the listings that couldn't be restored.
 - That space is reclaimed, and a silent upload deleted, without being asked for.
 - That the server waits for a laptop whose disk is slow.

@@ -31,6 +31,7 @@ pub table Refusal | meaning: LogLine {
   too_many        | "this laptop has too many backups"
   full            | "the server is out of space"
   busy            | "the server is busy, so try again later"
+  damaged         | "the server's stored data is damaged"
   failed          | "the server failed, and the request may or may not have taken effect"
 }
 

@@ -14,6 +14,9 @@ import ./talk
 // Each of these two claims which backups its changes may drop, and nothing else makes a change.
 claim never uses saved_state.Database.change except [talk.handle_connection, sweeper.run]
 
+// No change can take its caller's task down with it, and so drop a connection without a reply.
+claim never uses saved_state.Database.change except [state.change]
+
 // Stores backups for the laptops in TOKENS, which is a list such as ann:TOKEN,bo:TOKEN.
 data Options is cli.Cli {
   listen: net.Address,  // where laptops connect

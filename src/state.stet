@@ -1,6 +1,9 @@
 // The saved state. A backup is an upload while it's open, and a snapshot once it's finished.
 part state_rules
 
+import error
+import tasks
+import server/rules
 import server/saved_state
 import server/store
 import /share/chunk { Chunk, ChunkId }
@@ -64,6 +67,18 @@ pub State is saved_state.Stored {
       proved require after.keeps_time(before, tx.now)
       proved require after.deletes_in_turn(before)
     }
+  }
+}
+
+// Makes one change to the state. The store stops the task of a change that can't read a row, so
+// this gives each a task of its own, and fails as a read would.
+pub inline fn change<T: Copy + Owned, E: Copy + Owned>(edits: saved_state.Edit<State, T, E>) -> T {
+  tasks.isolated(() => database.change(rules.no_caller(), edits)) catch tasks.StopReport(stop) {
+    if stop.code == "damaged_row" {
+      fail error.failed("a change met a damaged row", :damaged, :store)
+    }
+
+    fail error.outcome_unknown("a change was stopped", :other, :store)
   }
 }
 

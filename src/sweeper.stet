@@ -1,9 +1,8 @@
 // The work that goes on between requests.
 import tasks
-import server/rules
 import /share/protocol { BackupId }
 import ./connected { Connected }
-import ./state { database, State }
+import ./state { change, database, State }
 
 const period = 5s
 
@@ -32,7 +31,7 @@ fn sweep() {
     connected = Connected.ids()
     if database.state().abandoned_upload(Clock.now(), connected) is none { return }
 
-    database.change(rules.no_caller(), (state, tx) => {
+    change((state, tx) => {
       tx.allow_when_full()
       state.delete_abandoned_upload(tx.now, connected)
     })
@@ -45,7 +44,7 @@ fn sweep() {
 // that uploads go on meanwhile. Any number of tasks may do this at once.
 pub fn finish_reclaiming() {
   while database.state().is_reclaiming() {
-    database.change(rules.no_caller(), (state, tx) => {
+    change((state, tx) => {
       tx.allow_when_full()
       state.reclaim_page()
     })

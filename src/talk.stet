@@ -6,14 +6,13 @@ import time
 import server/auth_throttle
 import server/config
 import server/listener { Connection }
-import server/rules
 import server/saved_state
 import server/store
 import /share/chunk { Chunk, ChunkId }
 import /share/listing { Entry }
 import /share/protocol { BackupId, EntryCount, Label, Refusal, Request }
 import ./connected { Connected }
-import ./state { database, Listed, Report, State }
+import ./state { change, database, Listed, Report, State }
 import ./sweeper
 
 const max_request_size = 512
@@ -53,7 +52,13 @@ pub fn handle_connection(edit connection: Connection, tokens: config.Tokens) {
       Refusal(reason) => reason
       error.Error(failure) => {
         Log.line("the store failed: {failure}")
-        if failure.status == 507 { :full } else { :failed }
+        if failure.cause is :damaged {
+          :damaged
+        } else if failure.status == 507 {
+          :full
+        } else {
+          :failed
+        }
       }
     }
 
@@ -154,7 +159,7 @@ fn upload(edit connection: Connection, owner: Str, label: Label) {
     if last read_request returned :finish { finish returned _ }
   }
 
-  id = database.change(rules.no_caller(), (state, tx) => state.begin(owner, label, tx.now))
+  id = change((state, tx) => state.begin(owner, label, tx.now))
   _attachment = Connected.add(id)
   connection.send("OK {id}\n")
   loop {
@@ -171,9 +176,10 @@ fn upload(edit connection: Connection, owner: Str, label: Label) {
 
 fn finish(id: BackupId) {
   claim if succeeds { State.finish(id: id) returned _ }
-  claim if succeeds { saved_state.Database.change never failed }
+  claim if succeeds { change never failed }
+  claim if succeeds { saved_state.Database.change returned _ }
 
-  database.change(rules.no_caller(), (state, _) => state.finish(id))
+  change((state, _) => state.finish(id))
 }
 
 fn add_page(edit connection: Connection, id: BackupId, count: EntryCount) {
@@ -183,7 +189,7 @@ fn add_page(edit connection: Connection, id: BackupId, count: EntryCount) {
     entries.push(listing.parse_entry(line) else fail Refusal.bad_listing)
   }
 
-  wanted = database.change(rules.no_caller(), (state, tx) => state.add_page(id, entries, tx.now))
+  wanted = change((state, tx) => state.add_page(id, entries, tx.now))
   connection.send("NEED {wanted.size}\n" + wanted.map(name => Entry.chunk(name).line()).join(""))
   receive_chunks(edit connection, id, wanted)
   connection.send("OK\n")
@@ -195,7 +201,7 @@ fn receive_chunks(edit connection: Connection, id: BackupId, wanted: [ChunkId]) 
     batch.push(chunk.verify(name, connection.read_exact(name.size)) else fail Refusal.bad_chunk)
     batched_bytes += name.size
     if batched_bytes >= batch_size or index == wanted.size - 1 {
-      database.change(rules.no_caller(), (state, tx) => state.receive(id, batch, tx.now))
+      change((state, tx) => state.receive(id, batch, tx.now))
       batch.clear()
       batched_bytes = 0
     }
@@ -252,7 +258,7 @@ fn report_text(found: Report) -> Text {
 // Returns the bytes that only this backup used.
 fn delete(owner: Str, id: BackupId) -> Int {
   loop {
-    outcome = database.change(rules.no_caller(), (state, tx) => {
+    outcome = change((state, tx) => {
       tx.allow_when_full()
       state.delete(owner, id)
     })
