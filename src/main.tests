@@ -860,6 +860,60 @@ test "the client lists, deletes and restores" {
   })
 }
 
+// Ann and Bo each back up their own files, as snapshots 1 and 2, and then one of Ann's chunks is
+// damaged. Returns the store's file as it was before that.
+fn back_up_both_and_damage_ann() -> (Text, List<u8>) {
+  for seed, owner in ["ann", "bo"] {
+    host(owner).write_file("home/mail", noise(seed, 200_000))
+    expect run_client(owner, "backup home home").exit_code == 0
+  }
+
+  damage(noise(0, 200_000)[100_000..100_032])
+}
+
+const refused_as_damaged: CommandResult = CommandResult {
+  exit_code: 1,
+  stderr: "error: the server's stored data is damaged\n",
+}
+
+test "a backup that needs a damaged chunk is refused, whoever makes it and however often" {
+  with_server(() => {
+    _ = back_up_both_and_damage_ann()
+    expect run_client("ann", "backup home home") == refused_as_damaged
+    sign_in("ann", "ann")
+    expect list("ann") == (400_000, ["1 snapshot 200000 0", "3 upload 200000 0"])
+
+    host("bo").write_file("copy/mail", noise(0, 200_000))
+    expect run_client("bo", "backup copy copy") == refused_as_damaged
+    start([])
+    expect run_client("ann", "backup home home") == refused_as_damaged
+
+    expect run_client("ann", "restore 1 --into copy") == refused_as_damaged
+    expect not host("ann").edit_disk(disk => disk.is_folder("copy"))
+  })
+}
+
+test "after a refusal other backups go on, and a good copy of the damaged file mends the rest" {
+  with_server(() => {
+    (path, good_copy) = back_up_both_and_damage_ann()
+    expect run_client("ann", "backup home home") == refused_as_damaged
+    expect run_client("bo", "backup home home")
+      == CommandResult { stdout: "snapshot 4: 1 file, 200000 bytes, 0 sent\n" }
+    expect run_client("bo", "restore 4 --into copy").exit_code == 0
+    expect host("bo").read_file("copy/mail") == noise(1, 200_000)
+
+    send_sigterm()
+    main_host().write_file(path, good_copy)
+    start([])
+    expect run_client("ann", "backup home home")
+      == CommandResult { stdout: "snapshot 5: 1 file, 200000 bytes, 0 sent\n" }
+    for id in [1, 5] {
+      expect run_client("ann", "restore {id} --into copy{id}").exit_code == 0
+      expect host("ann").read_file("copy{id}/mail") == noise(0, 200_000)
+    }
+  })
+}
+
 test "the client leaves out what it can't open, and says so" {
   with_server(() => {
     laptop = host("ann")
