@@ -607,18 +607,24 @@ fn flip_bit(path: Str, at: Size) {
   })
 }
 
-// Flips a bit of this stored text while the server is stopped, and returns the file as it was.
-fn damage(piece: Str) -> (Text, List<u8>) {
-  move_rows_to_files()
-  send_sigterm()
+// Flips a bit of this stored text, and returns its file as it was.
+fn flip_bit_of(piece: Str) -> (Text, List<u8>) {
   for (path, bytes) in table_files() {
     at = bytes.find_bytes(piece) else continue
     flip_bit(path, at + piece.size / 2)
-    start([])
     return (path, bytes)
   }
 
   panic("the piece is in none of the store's tables")
+}
+
+// The same, while the server is stopped.
+fn damage(piece: Str) -> (Text, List<u8>) {
+  move_rows_to_files()
+  send_sigterm()
+  original = flip_bit_of(piece)
+  start([])
+  original
 }
 
 test "a restore that meets a damaged chunk says so, where an entry would begin" {
@@ -695,6 +701,49 @@ test "a sector that the server can't read counts as damage" {
     sim.allow_panics(1)
     main_host().edit_disk(disk => disk.failing_calls = List.filled(50, 0))
     expect_refusal("ann", "RESTORE {id}\n", "damaged")
+  })
+}
+
+test "an upload is refused just if it lists a damaged chunk, whatever else it lists or was read" {
+  with_server(() => {
+    var rng = random.new(each(0..4))
+    stored = [noise(1, 9_000), noise(2, 20_000), noise(3, 70_000), noise(4, 9_000)]
+    bad = stored[rng.below(stored.size)]
+    _ = back_up("bo", "bo", as_strs(stored), unknown: as_strs(stored))
+    move_rows_to_files()
+
+    // The damage comes while the server runs, just after another upload found every chunk intact.
+    _ = back_up("bo again", "bo", as_strs(stored), unknown: [])
+    _ = flip_bit_of(bad)
+
+    var outcomes = Set<Bool>()
+    for number in 0..12 {
+      connection = "upload {number}"
+      id = begin(connection, "ann")
+      var restored = "", is_refused = false
+      for page in 0..=rng.below(3) {
+        new = "new {number} {page}"
+        choices = stored[..] + [new]
+        pieces = List.filled_by(1 + rng.below(3), _ => choices[rng.below(choices.size)])
+        request = add_file("{page}", as_strs(pieces))
+        is_refused = pieces.has(bad)
+        if is_refused {
+          expect_refusal(connection, request, "damaged")
+          break
+        }
+
+        expect send(connection, request) == if pieces.has(new) { need([new]) } else { need([]) }
+        if pieces.has(new) { expect send(connection, new) == "OK\n" }
+        restored.add(restored_file("{page}", as_strs(pieces)))
+      }
+
+      outcomes.add(is_refused)
+      if not is_refused {
+        expect send(connection, "FINISH\nRESTORE {id}\n") == "OK\n{restored}OK\n"
+      }
+    }
+
+    expect outcomes.size == 2
   })
 }
 

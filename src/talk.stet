@@ -159,6 +159,10 @@ fn upload(edit connection: Connection, owner: Str, label: Label) {
     if last read_request returned :finish { finish returned _ }
   }
 
+  // Each chunk of a new snapshot was seen to match its name since the upload began, whether its
+  // bytes came from the laptop or from the store.
+  claim before finish(_) { has_verified_every_page() }
+
   id = change((state, tx) => state.begin(owner, label, tx.now))
   _attachment = Connected.add(id)
   connection.send("OK {id}\n")
@@ -174,6 +178,16 @@ fn upload(edit connection: Connection, owner: Str, label: Label) {
   connection.send("OK\n")
 }
 
+spec fn has_verified_every_page() -> Bool {
+  every read_page returned entries {
+    every name: ChunkId {
+      if entries.has(:chunk(name)) { is_verified(name) }
+    }
+  }
+}
+
+spec fn is_verified(name: ChunkId) -> Bool { chunk.verify(name) returned some(_) }
+
 fn finish(id: BackupId) {
   claim if succeeds { State.finish(id: id) returned _ }
   claim if succeeds { change never failed }
@@ -182,13 +196,18 @@ fn finish(id: BackupId) {
   change((state, _) => state.finish(id))
 }
 
-fn add_page(edit connection: Connection, id: BackupId, count: EntryCount) {
+fn read_page(edit connection: Connection, count: EntryCount) -> List<Entry> {
   var entries = List<Entry>()
   for _ in 0..count {
     line = read_text_line(edit connection, listing.max_entry_line_size)
     entries.push(listing.parse_entry(line) else fail Refusal.bad_listing)
   }
 
+  entries
+}
+
+fn add_page(edit connection: Connection, id: BackupId, count: EntryCount) {
+  entries = read_page(edit connection, count)
   wanted = change((state, tx) => state.add_page(id, entries, tx.now))
   connection.send("NEED {wanted.size}\n" + wanted.map(name => Entry.chunk(name).line()).join(""))
   receive_chunks(edit connection, id, wanted)
