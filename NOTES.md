@@ -1,21 +1,23 @@
 # Notes
 
 ## Open questions
-- **Should the server reread a chunk before it tells a laptop not to send it?** It doesn't. So if its own disk has damaged a chunk, a new backup that uses it is still confirmed, and can't be restored. Rereading would fail that backup, but make each repeat read all of its data on the server. Either way, only a copy of the data folder can mend the damage.
+- **Is a chunk "read back" if it comes from a cache?** We took it to be, since a restore would get the same bytes, and the store has no way to read past its cache or the system's. So a backup can be confirmed over damage that shows only once the cached copy is gone, as after a restart. The store caches up to 32 MB of chunks under 16 KiB, and holds the latest that it saved.
 - **Should one bad file stop a backup?** A file that opens but can't be read to its end, as with a bad sector, means no snapshot until it's moved away. We preferred that to keeping part of a file. Leaving it out with a warning would need a way to take back an entry.
 
 ## Rules that must always hold
-1. A snapshot that I was told is finished restores byte for byte, even after a crash.
+1. A snapshot that I was told is finished restores byte for byte, even after a crash, unless the server's disk damages it.
 2. No deletion takes a chunk that my snapshot or my open upload relies on.
 3. The space that I'm promised for deleting a snapshot is exactly the bytes that only it uses, and deleting it frees them.
 4. I'm never asked for a chunk that the server already has.
 5. Nobody can put wrong bytes under a chunk's name.
 6. Nobody else can list, restore or delete my snapshots.
+7. I'm never told that a backup is finished if a chunk that it needs was already unreadable on the server when it began, and still is.
 
 ## Other rules
 - Space is counted in the chunks' own bytes, without listings or the store's overhead. The store's files shrink a little later, as it merges them, and traces of deleted data can stay in them for 90 days.
 - Two uploads that list a new chunk at the same time are both asked for it. It's stored once.
 - An open upload counts as a user of the chunks that it has sent or was told not to send, so it can lower what deleting a snapshot frees. It's listed, and can be deleted, like a snapshot.
+- An upload is refused at the first `ADD` that lists a damaged chunk, before any `NEED`. That page still counts in its size, and it holds the page's stored chunks.
 - A promise is for the moment that it's made. `DELETE` replies with the figure as of the deletion.
 - While a deletion's space is being reclaimed, `LIST` and `DELETE` wait, so that their figures are exact. Uploads and restores don't.
 - If reclaiming a deletion's space fails, the server logs that and tries again every 5 seconds. `LIST` and `DELETE` fail for as long as it does, for every laptop, and with `ERR damaged` if it meets damage.

@@ -20,7 +20,24 @@ In `list`, FREES is the space that deleting that backup would free. If a backup 
 
 A snapshot has files and folders with their modes, but no times or owners. A restore keeps the modes, except that only you can write, and you can always use a folder. The new folder itself is private, so `chmod` it if you want to share it. The client warns, finishes the snapshot and exits with 3 if it leaves out a link, a special file or something that it can't open, or if a file changed while it was read. The snapshot then has what was read of that file. A change is noticed by the file's size and its times of modification and change, so renaming it or setting its mode counts too. One that moves none of those is missed, as can happen within a tick of the disk's clock or through a memory mapping. If an unchanged file can't be read to its end, the client exits with 1 and makes no snapshot.
 
+## If the server's disk goes bad
+Before the server tells a laptop not to send a chunk, it reads that chunk back and checks it. If it's damaged, the backup is refused with `ERR damaged`, and stays listed as an upload. Any other request that meets damaged data gets the same refusal. The client prints "error: the server's stored data is damaged", and exits with 1.
+
+The server repairs nothing, and doesn't ask for a damaged chunk again, so **keep copies of the data folder on another disk.** Its files change while it runs, so stop the server, copy the whole folder, and start it again:
+
+    cp -a data /mnt/spare/data-$(date +%F)
+
+Keep several, since damage that nobody has met yet is copied too.
+
+When the refusal appears, act soon. Backups and restores that meet no damage go on, but the store can't merge a damaged file, so in time it takes no more backups, and they fail with `ERR failed`. Don't delete the damaged backups. That mends nothing, and can stop every laptop's `list` and `delete`.
+1. Find the file in the server's log, in a line such as `store: 10666744165.table is damaged`.
+2. Stop the server, and copy the data folder as it is. If the disk is failing, carry on with that copy on a new one.
+3. Replace that file in `data/store` with the file of the same name from a good copy, and start the server. Nothing is lost.
+4. The store replaces its files as it merges them, so no copy may have that name. Then use a whole good copy as the data folder, which loses what was saved since, or else an empty folder. Do the same if the log says that the journal is damaged, in which case the server won't start.
+5. Have every laptop back up again.
+
 ## Limits
+- Damage is noticed only when the data is read from the disk. A chunk that the store or the system still has in memory is read back from there, so a backup can be confirmed over damage that shows only later.
 - Nothing is encrypted, so use it on a network that you trust, or through a tunnel.
 - A signed-in laptop can get any chunk that it can name or guess, so laptops that share a server must trust each other that far.
 - The server asks for any chunk that it doesn't have now, even one that it once had and reclaimed.
@@ -61,6 +78,7 @@ The proofs take the store's word for what its tables do and for when a change is
 **Of a connection:**
 - Each request is made in the name that the library found for its token, and a restore or a deletion is of the backup that it asked for.
 - It adds only to the upload that it began, and `FINISH` gets its `OK` only after the store has saved that upload as a snapshot.
+- Before an upload is finished, each chunk that it listed has had bytes checked against its name since that upload began.
 
 **Of the client:**
 - If a file stays as it is, and is read with no failure or warning, the chunks that are listed for it add up to the file, in order.
@@ -68,13 +86,13 @@ The proofs take the store's word for what its tables do and for when a change is
 - It exits with 3 only after a backup that ran to its end, and never for a failure.
 
 ## What's checked at run time
-- The server checks each chunk that arrives against its name. The client checks each one that's restored, and creates the folder only if all of them match.
+- The server checks each chunk that arrives, or that it reads back for an upload, against its name. The client checks each one that's restored, and creates the folder only if all of them match.
 - The pool checks that the store's search for a chunk's holders gives no other chunk's. A total that overflows, or a page or chunk that's missing, is a panic, and saves nothing. Any of these ends one connection, with `ERR failed`, or one attempt to reclaim space, and the server goes on.
 
 ## What's only tested
 - Parsing requests, saving the entries that were sent, and writing the replies, including the whole of a restore's. Those replies are compared with a plain model.
 - That confirmed snapshots and deletions survive crashes, power failures and a failing disk.
-- That a request that meets damaged data gets `ERR damaged`.
+- That the bytes checked for a chunk that isn't sent are the stored ones, and that a request that meets damaged data gets `ERR damaged`.
 - That the test of a page's order refuses just the listings that couldn't be restored.
 - That space is reclaimed, and a silent upload deleted, without being asked for.
 - That the server waits for a laptop whose disk is slow.

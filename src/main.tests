@@ -716,6 +716,12 @@ test "an upload is refused just if it lists a damaged chunk, whatever else it li
     _ = back_up("bo again", "bo", as_strs(stored), unknown: [])
     _ = flip_bit_of(bad)
 
+    // A small chunk is still in the store's cache, and so stays readable until a restart.
+    if bad.size < 16 << 10 {
+      expect_restore("cached", back_up("cached", "bo", [bad], unknown: []), [bad])
+      start([])
+    }
+
     var outcomes = Set<Bool>()
     for number in 0..12 {
       connection = "upload {number}"

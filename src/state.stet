@@ -193,6 +193,16 @@ fn hold_known(edit pool: Pool, chunks: [ChunkId], id: BackupId) -> List<ChunkId>
   unknown
 }
 
+// Reads a chunk that the upload holds, and fails unless its bytes still match its name.
+pub fn State.check_chunk(self, id: BackupId, name: ChunkId) {
+  // A sound store never refuses an open upload.
+  claim if @is_valid() and @upload(id) is not none and @pool.is_held(name, id) { succeeds }
+
+  _ = @open_upload(id)  // One that was deleted may have lost the chunk, which isn't damage.
+  bytes = @pool.bytes_of(name) else fail Refusal.damaged
+  if chunk.verify(name, bytes) is none { fail Refusal.damaged }
+}
+
 pub fn State.receive(edit self, id: BackupId, chunks: [Chunk], now: Moment) {
   claim if succeeds { @is_sound_after(old self) and @changes_only(old self, id) }
   claim if succeeds { @last_active(id) == now }

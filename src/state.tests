@@ -30,6 +30,18 @@ test "an upload can't go on or finish until it has sent what it was asked for" {
   expect state.add_page(id, file_of("b", []), now) fails Refusal.missing
 }
 
+test "a chunk that went with its deleted upload isn't taken for damage" {
+  var state = State {}
+  id = state.begin("ann", "home", now)
+  _ = state.add_page(id, file_of("a", ["one"]), now)
+  state.receive(id, [chunk_of("one")], now)
+  state.check_chunk(id, ChunkId.of("one"))
+
+  expect state.delete("ann", id) == 3
+  state.reclaim_page()
+  expect state.check_chunk(id, ChunkId.of("one")) fails Refusal.missing
+}
+
 test "one laptop can't use up another's quota of backups" {
   var state = State {}
   for id in 1..=max_backups_per_owner { expect state.begin("ann", "home", now) == id }

@@ -167,8 +167,13 @@ fn upload(edit connection: Connection, owner: Str, label: Label) {
   _attachment = Connected.add(id)
   connection.send("OK {id}\n")
   loop {
+    invariant has_verified_every_page()
+
     match read_request(edit connection) {
-      :add(count) => add_page(edit connection, id, count)
+      :add(count) => {
+        entries = read_page(edit connection, count)
+        add_page(edit connection, id, entries)
+      }
       :finish => break
       else => fail Refusal.bad_request
     }
@@ -179,10 +184,12 @@ fn upload(edit connection: Connection, owner: Str, label: Label) {
 }
 
 spec fn has_verified_every_page() -> Bool {
-  every read_page returned entries {
-    every name: ChunkId {
-      if entries.has(:chunk(name)) { is_verified(name) }
-    }
+  every read_page returned entries { has_verified(entries) }
+}
+
+spec fn has_verified(entries: [Entry]) -> Bool {
+  every name: ChunkId {
+    if entries.has(:chunk(name)) { is_verified(name) }
   }
 }
 
@@ -206,15 +213,36 @@ fn read_page(edit connection: Connection, count: EntryCount) -> List<Entry> {
   entries
 }
 
-fn add_page(edit connection: Connection, id: BackupId, count: EntryCount) {
-  entries = read_page(edit connection, count)
+fn add_page(edit connection: Connection, id: BackupId, entries: [Entry]) {
+  claim if succeeds { has_verified(entries) }
+
   wanted = change((state, tx) => state.add_page(id, entries, tx.now))
+  read_back(id, listing.chunks_in(entries), except: wanted)
   connection.send("NEED {wanted.size}\n" + wanted.map(name => Entry.chunk(name).line()).join(""))
   receive_chunks(edit connection, id, wanted)
   connection.send("OK\n")
 }
 
+// Checks the chunks that an upload won't be asked for. It reads one at a time, and outside any
+// change, so that it takes little memory and holds up no other laptop.
+fn read_back(id: BackupId, listed: [ChunkId], except: [ChunkId]) {
+  claim if succeeds {
+    every name in listed { except.has(name) or is_verified(name) }
+  }
+
+  for at, name in listed {
+    invariant every earlier in listed[..at] { except.has(earlier) or is_verified(earlier) }
+
+    if except.has(name) or listed[..at].has(name) { continue }
+    store.read_state(database.state(), state => state.check_chunk(id, name))
+  }
+}
+
 fn receive_chunks(edit connection: Connection, id: BackupId, wanted: [ChunkId]) {
+  claim if succeeds {
+    every name in wanted { is_verified(name) }
+  }
+
   var batch = List<Chunk>(), batched_bytes = 0
   for index, name in wanted {
     batch.push(chunk.verify(name, connection.read_exact(name.size)) else fail Refusal.bad_chunk)

@@ -84,6 +84,9 @@ try:
         jobs += [pool.submit(large_chunks, 950 + 20 * laptop, 60) for laptop in range(8)]
         jobs += [pool.submit(long_paths) for _ in range(3)]
         backups = [job.result() for job in jobs]
+
+        # Repeats have the server read back twice as much as it has memory, all at once.
+        backups += pool.map(lambda _: large_chunks(0, PAGE_ENTRIES - 1), range(4))
         freed = pool.map(lambda backup: Laptop().ask(f"DELETE {backup}"), backups)
 
         # Chunks 0 to 1149 were stored, and just one deletion is credited with each.
