@@ -1128,6 +1128,76 @@ test "a snapshot can be restored onto a slow mount" {
   })
 }
 
+// Backs up Ann's home from a disk that lets this many calls through, and then fails `count` in a
+// row.
+fn back_up_failing(after: Int, count: Size) -> CommandResult {
+  failing_calls = List.filled_by(count, at => if at == 0 { after } else { 0 })
+  host("ann").edit_disk(disk => disk.failing_calls = failing_calls)
+  result = run_client("ann", "backup home home")
+  host("ann").edit_disk(disk => disk.failing_calls = [])
+  result
+}
+
+fn cut_short_warning(path: Str, kept: Int) -> Text {
+  "client: {path} couldn't be read to its end, so only its first {kept} bytes are kept\n"
+}
+
+// Restores the snapshot that this backup of Ann's made, and returns its folder.
+fn restore_from(backup: CommandResult) -> Text {
+  id = backup.stdout.trim_prefix("snapshot ").cut(':').0
+  expect run_client("ann", "restore {id} --into copy{id}").exit_code == 0
+  "copy{id}"
+}
+
+test "a bad sector costs only the rest of its file" {
+  with_server(() => {
+    (laptop, contents) = (host("ann"), noise(1, 400_000))
+    laptop.write_file("home/a", "first")
+    laptop.write_file("home/m", contents)
+    laptop.write_file("home/z", "last")
+
+    var sizes = List<Int>()
+    for call in 0..50 {
+      result = back_up_failing(after: call, count: 1)
+      if not result.stderr.starts_with("client: home/m couldn't be read") { continue }
+
+      folder = restore_from(result)
+      kept = laptop.read_file("{folder}/m") else panic("m was left out")
+      expect contents.starts_with(kept)
+      expect (result.exit_code, result.stderr) == (3, cut_short_warning("home/m", kept.size))
+      expect result.stdout.contains(": 3 files, {kept.size + 9} bytes, ")
+      expect (laptop.read_file("{folder}/a"), laptop.read_file("{folder}/z")) == ("first", "last")
+      sizes.push(kept.size)
+    }
+
+    expect sizes.has(0) and sizes.any(size => 0 < size < contents.size)
+  })
+}
+
+test "a connection that's lost or refused in the middle of a file isn't blamed on the file" {
+  with_server(() => {
+    // These leave room in the first page for just one of m's chunks.
+    for number in 0..998 { host("ann").write_file("home/{number}", "") }
+    host("ann").write_file("home/m", noise(1, 400_000))
+
+    listen_at("impostor", 9000)
+    command = "BACKUP_TOKEN=x --server server:9000 backup home home"
+    client_process = host("ann").start_command(command, program: "client")
+    expect send("impostor", "") == "LOGIN x\n"
+    expect send("impostor", "OK\n") == "BEGIN home\n"
+    expect send("impostor", "OK 1\n").contains(" m\nCHUNK ")
+    (reply, message) = each(
+      ("", "the connection to the server was lost"),
+      ("ERR damaged\n", "the server's stored data is damaged"),
+    )
+    _ = send("impostor", reply)
+    close("impostor")
+
+    expect client_process.wait_for_exit(1m) == 1
+    expect (client_process.stdout(), client_process.stderr()) == ("", "error: {message}\n")
+  })
+}
+
 test "a failing disk never leaves part of a file in a snapshot" {
   with_server(() => {
     laptop = host("ann")
