@@ -3,6 +3,7 @@ import file_details
 import io
 import random
 import sim
+import unix
 import server/scenarios {
   CommandResult, checkpoint, close, day, host, listen_at, main_host, move_clock, power_loss,
   read_file, run_command, send_sigterm, set_disk_fault, start, wait, write_bytes,
@@ -1198,33 +1199,96 @@ test "a connection that's lost or refused in the middle of a file isn't blamed o
   })
 }
 
-test "a failing disk never leaves part of a file in a snapshot" {
+test "wherever a laptop's disk fails, it costs only the rest of a file, and a warning says so" {
   with_server(() => {
     laptop = host("ann")
-    contents = "a".repeat(300_000)
+    contents = "a".repeat(400_000)
     laptop.write_file("home/large", contents)
     sign_in("ann", "ann")
 
     var exit_codes = List<Int>()
+    count = each(1, 2, 100)
     for call in 0..30 {
-      laptop.edit_disk(disk => disk.failing_calls = [call])
-      result = run_client("ann", "backup home home")
-      laptop.edit_disk(disk => disk.failing_calls = [])
+      result = back_up_failing(after: call, count: count)
       exit_codes.push(result.exit_code)
 
-      snapshots = list("ann").1.filter(row => row.contains("snapshot"))
-      expect snapshots.size == exit_codes.count(code => code != 1)
+      // A backup that has begun is always finished.
+      backups = list("ann").1
+      expect backups.all(row => row.contains("snapshot"))
+      expect backups.size == exit_codes.count(code => code != 1)
       if result.exit_code == 1 { continue }
 
-      id = snapshots[snapshots.size - 1].cut(' ').0
-      expect run_client("ann", "restore {id} --into copy{id}").exit_code == 0
-      expect laptop.read_file("copy{id}/large")
-        == if result.exit_code == 3 { none } else { contents }
+      outcome = (result.exit_code, result.stderr)
+      match laptop.read_file("{restore_from(result)}/large") {
+        none => {
+          expect result.exit_code == 3 and result.stderr.lines().size == 1
+          expect result.stderr.starts_with("client: left out \"home/large\": ")
+        }
+        some(kept) if kept == contents => expect outcome == (0, "")
+        some(kept) => {
+          expect contents.starts_with(kept)
+          expect outcome == (3, cut_short_warning("home/large", kept.size))
+        }
+      }
     }
 
-    // The failure came in opening the folder, opening the file, reading it, and then not at all.
+    // The failure came in opening the folder, in opening or reading the file, and then not at all.
     exit_codes.dedup()
-    expect exit_codes == [1, 3, 1, 0]
+    expect exit_codes == [1, 3, 0]
+  })
+}
+
+test "a file that changes and then can't be read gets only the warning of a change" {
+  with_server(() => {
+    laptop = host("ann")
+    var warnings = List<Text>()
+    for operation in 1..30 {
+      laptop.write_file("home/log", "a".repeat(20_000))
+      (result, _) = sim.pause_at_file_operation(
+        operation,
+        1m,
+        () => run_client("ann", "backup home home"),
+        _ => {
+          laptop.write_file("home/log", "a".repeat(30_000))
+          laptop.edit_disk(disk => disk.failing_calls = [0])
+        },
+      )
+      laptop.edit_disk(disk => disk.failing_calls = [])
+      if result.exit_code == 3 { warnings.push(result.stderr) }
+    }
+
+    // The change came before the file was open, before its reading began, and then during that.
+    warnings.dedup()
+    expect warnings == [
+      "client: left out \"home/log\": the system reported an error\n",
+      cut_short_warning("home/log", 0),
+      "client: home/log changed while it was read\n",
+    ]
+  })
+}
+
+test "an open file whose size and times can't be looked up doesn't cost the snapshot" {
+  with_server(() => {
+    host("ann").write_file("home/a", "kept")
+    var warnings = List<Text>()
+    for operation in 1..30 {
+      (result, _) = sim.pause_at_file_operation(
+        operation,
+        1m,
+        () => run_client("ann", "backup home home"),
+        _ => unix.FileInfo.stat_of.answer_next(:failed(:other)),
+      )
+      if result.exit_code == 0 { break }  // That was after the last lookup.
+      if result.stderr.starts_with("error: \"home\": ") { continue }
+
+      expect result.exit_code == 3 and result.stdout.starts_with("snapshot")
+      warnings.push_unique(result.stderr)
+    }
+
+    expect warnings == [
+      "client: left out \"home/a\": the system reported an error\n",
+      "client: home/a may have changed while it was read\n",
+    ]
   })
 }
 
