@@ -2,7 +2,6 @@
 
 ## Open questions
 - **Is a chunk "read back" if it comes from a cache?** We took it to be, since a restore would get the same bytes, and the store has no way to read past its cache or the system's. So a backup can be confirmed over damage that shows only once the cached copy is gone, as after a restart. The store caches up to 32 MB of chunks under 16 KiB, and holds the latest that it saved.
-- **Should one bad file stop a backup?** A file that opens but can't be read to its end, as with a bad sector, means no snapshot until it's moved away. We preferred that to keeping part of a file. Leaving it out with a warning would need a way to take back an entry.
 
 ## Rules that must always hold
 1. A snapshot that I was told is finished restores byte for byte, even after a crash, unless the server's disk damages it.
@@ -12,6 +11,7 @@
 5. Nobody can put wrong bytes under a chunk's name.
 6. Nobody else can list, restore or delete my snapshots.
 7. I'm never told that a backup is finished if a chunk that it needs was already unreadable on the server when it began, and still is.
+8. A file that can't be read costs me only the rest of that file, and never without a warning that names it and exit 3.
 
 ## Other rules
 - Space is counted in the chunks' own bytes, without listings or the store's overhead. The store's files shrink a little later, as it merges them, and traces of deleted data can stay in them for 90 days.
@@ -29,5 +29,6 @@
 - A label has 1 to 100 letters, digits, dots, underscores or hyphens, and needn't be unique.
 - A connection is closed after 10 minutes of silence between requests, or a minute inside a request. So a backup may fail if the laptop takes over 9 minutes to find its next file, folder or chunk.
 - The server waits a day for a laptop to read more of a reply, and for its next request after a restore, since its disk may be slow.
+- If a file is read to its end, but its size and times then can't be looked up, it's kept with the warning `PATH may have changed while it was read`.
 - The client restores only into a folder that doesn't exist yet.
 - A name that begins `.partial-tree-of-` is restored as `restoring-…`, and renamed just after the folder appears. A restore that's killed or fails at that moment leaves it so.

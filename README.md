@@ -18,7 +18,9 @@ Then, as a laptop:
 
 In `list`, FREES is the space that deleting that backup would free. If a backup is interrupted, run it again within a day, and what the server saved isn't sent twice.
 
-A snapshot has files and folders with their modes, but no times or owners. A restore keeps the modes, except that only you can write, and you can always use a folder. The new folder itself is private, so `chmod` it if you want to share it. The client warns, finishes the snapshot and exits with 3 if it leaves out a link, a special file or something that it can't open, or if a file changed while it was read. The snapshot then has what was read of that file. A change is noticed by the file's size and its times of modification and change, so renaming it or setting its mode counts too. One that moves none of those is missed, as can happen within a tick of the disk's clock or through a memory mapping. If an unchanged file can't be read to its end, the client exits with 1 and makes no snapshot.
+A snapshot has files and folders with their modes, but no times or owners. A restore keeps the modes, except that only you can write, and you can always use a folder. The new folder itself is private, so `chmod` it if you want to share it. The client warns, finishes the snapshot and exits with 3 if it leaves out a link, a special file or something that it can't open, or if a file changed while it was read. The snapshot then has what was read of that file. A change is noticed by the file's size and its times of modification and change, so renaming it or setting its mode counts too. One that moves none of those is missed, as can happen within a tick of the disk's clock or through a memory mapping.
+
+If an unchanged file can't be read to its end, as with a bad sector, the snapshot keeps the chunks that were cut before the failure, which may be none. The client warns of how many bytes are kept, finishes the snapshot and exits with 3.
 
 ## If the server's disk goes bad
 Before the server tells a laptop not to send a chunk, it reads that chunk back and checks it. If it's damaged, the backup is refused with `ERR damaged`, and stays listed as an upload. Any other request that meets damaged data gets the same refusal. The client prints "error: the server's stored data is damaged", and exits with 1.
@@ -82,6 +84,7 @@ The proofs take the store's word for what its tables do and for when a change is
 
 **Of the client:**
 - If a file stays as it is, and is read with no failure or warning, the chunks that are listed for it add up to the file, in order.
+- If a read of such a file fails, the chunks that are listed for it add up to its beginning. The warning, and the size that it gives, are only tested.
 - A cut falls within the limits on a chunk's size.
 - It exits with 3 only after a backup that ran to its end, and never for a failure.
 
@@ -96,6 +99,6 @@ The proofs take the store's word for what its tables do and for when a change is
 - That the test of a page's order refuses just the listings that couldn't be restored.
 - That space is reclaimed, and a silent upload deleted, without being asked for.
 - That the server waits for a laptop whose disk is slow.
-- The rest of the client, and so the whole trip from a laptop's files back to files. That includes walking the folder, sending the listing, and warning of just the files that change or can't be opened.
+- The rest of the client, and so the whole trip from a laptop's files back to files. That includes walking the folder, sending the listing, and warning of just the files that change or can't be opened or read.
 
 On one test machine, a first backup of 6 GB ran at 70 MB/s, a repeat at about 300 MB/s and a restore at 400 MB/s, with the server in 160 MB of memory. Reclaiming those 6 GB took half a minute.

@@ -1,4 +1,5 @@
 // Makes a snapshot of a folder.
+import error
 import file_details
 import io
 import system
@@ -20,7 +21,7 @@ pub data Summary {
   files: Int = 0,
   size: Int = 0,
   sent_bytes: Int = 0,
-  warnings: Int = 0,  // how many things were left out, or changed while they were read
+  warnings: Int = 0,  // how many things were left out, cut short, or changed while they were read
 }
 
 unique type Upload {
@@ -48,21 +49,26 @@ pub fn run(take session: Session, label: Label, top: io.Folder) -> Summary {
 
 // ## Walking the tree
 
-type Opened = file(Item, io.File) | folder(Item, names: List<Text>)
+type Opened = file(Item, io.File, Version) | folder(Item, names: List<Text>)
 
 fn open(top: io.Folder, path: Str) -> Opened {
   tree_path = TreePath.of(system.raw_name_bytes(path)) else fail top.error(path, :too_large)
   metadata = file_details.metadata_in(top, path) else fail top.error(path, :missing)
   item = Item { path: tree_path, mode: metadata.mode & 0o777 }
   match metadata.kind {
-    :file => :file(item, top.open(path))
+    :file => {
+      file = top.open(path)
+      version = version_of(file)
+      :file(item, file, version)
+    }
     :folder => :folder(item, top.list_names(path))
     else => fail top.error(path, :not_file)
   }
 }
 
-// Something that can't be opened is left out, so that it doesn't cost the user the whole backup.
-fn Upload.add_all(edit self, top: io.Folder, prefix: Str, names: [Text]) {
+// Something that can't be opened is left out, and a file that can't be read is cut short. This
+// can't fail with an `io.Error`, so no fault of the disk costs the user the whole backup.
+fn Upload.add_all(edit self, top: io.Folder, prefix: Str, names: [Text]) fails error.Error {
   for name in names.sorted_by(name => system.raw_name_bytes(name)) {
     path = prefix + name
     opened = open(top, path) catch e {
@@ -71,7 +77,7 @@ fn Upload.add_all(edit self, top: io.Folder, prefix: Str, names: [Text]) {
     }
 
     match opened {
-      :file(item, file) => @add_file(item, file)
+      :file(item, file, version) => @add_file(item, file, version)
       :folder(item, inner_names) => {
         @add(:folder(item))
         @add_all(top, "{path}/", inner_names)
@@ -80,7 +86,7 @@ fn Upload.add_all(edit self, top: io.Folder, prefix: Str, names: [Text]) {
   }
 }
 
-fn Upload.add_file(edit self, item: Item, file: io.File) {
+fn Upload.add_file(edit self, item: Item, file: io.File, opened_as: Version) {
   claim never uses files except [files.read]
 
   // Unless there's a warning, the listing gains the file, and then chunks that add up to its bytes.
@@ -90,26 +96,30 @@ fn Upload.add_file(edit self, item: Item, file: io.File) {
     }
   }
 
-  before = version_of(file)
   @add(:file(item))
   @summary.files += 1
-  @add_contents(file) catch io.Error(failure) {
-    // A read fails if the file has become shorter, which is a change like any other.
-    if version_of(file) == before { fail failure }
-    return @warn_of_change(file)
-  }
+  size_before = @summary.size
+  var is_whole = true
+  @add_contents(file) catch io.Error(_) { is_whole = false }
 
-  if version_of(file) != before { @warn_of_change(file) }
+  // A read also fails if the file has become shorter, which is a change like any other.
+  latest: Version? = some(version_of(file)) catch _ { none }
+  if latest is some(version) and version != opened_as {
+    @warn("{file.name} changed while it was read")
+  } else if not is_whole {
+    kept = @summary.size - size_before
+    @warn("{file.name} couldn't be read to its end, so only its first {kept} bytes are kept")
+  } else if latest is none {
+    @warn("{file.name} may have changed while it was read")
+  }
 }
 
 // A program can put back the time that it modified a file, but not the time of the latest change.
-fn version_of(file: io.File) -> (Int, system.FileTime, system.FileTime) {
-  metadata = file_details.metadata_of(file)
-  (metadata.size, metadata.modified, metadata.changed)
-}
+data Version { size: Int, modified: system.FileTime, changed: system.FileTime }
 
-fn Upload.warn_of_change(edit self, file: io.File) {
-  @warn("{file.name} changed while it was read")
+fn version_of(file: io.File) -> Version {
+  metadata = file_details.metadata_of(file)
+  Version { size: metadata.size, modified: metadata.modified, changed: metadata.changed }
 }
 
 fn Upload.add_contents(edit self, file: io.File) {
@@ -119,10 +129,22 @@ fn Upload.add_contents(edit self, file: io.File) {
     }
   }
 
+  // If a read fails, what's listed is the file's beginning, and the summary has counted just that.
+  claim every contents: List<u8> {
+    if fails io.Error and io.holds(file.name, contents) {
+      add_up_to(
+        @entries()[(old self).entries().size..],
+        contents,
+        @summary.size - old @summary.size,
+      )
+    }
+  }
+
   spec start = @entries()
   var reader = file.reader()
   while cutter.next_chunk(edit reader) is some(piece) {
     invariant reader.name == file.name and reader.end == system.no_limit
+    invariant @summary.size == old @summary.size + reader.position()
     invariant start.is_prefix_of(@entries())
     invariant every contents: List<u8> {
       if io.holds(file.name, contents) {
