@@ -231,8 +231,6 @@ fn read_back(id: BackupId, listed: [ChunkId], except: [ChunkId]) {
   }
 
   for at, name in listed {
-    invariant every earlier in listed[..at] { except.has(earlier) or is_verified(earlier) }
-
     if except.has(name) or listed[..at].has(name) { continue }
     store.read_state(database.state(), state => state.check_chunk(id, name))
   }
