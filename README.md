@@ -84,7 +84,7 @@ The proofs take the store's word for what its tables do and for when a change is
 
 **Of the client:**
 - If a file stays as it is, and is read with no failure or warning, the chunks that are listed for it add up to the file, in order.
-- If a read of such a file fails, the chunks that are listed for it add up to its beginning. The warning, and the size that it gives, are only tested.
+- If a file stays as it is, but a read of it fails, the chunks that are listed for it add up to its beginning. The warning, and the size that it gives, are only tested.
 - A cut falls within the limits on a chunk's size.
 - It exits with 3 only after a backup that ran to its end, and never for a failure.
 
@@ -101,4 +101,4 @@ The proofs take the store's word for what its tables do and for when a change is
 - That the server waits for a laptop whose disk is slow.
 - The rest of the client, and so the whole trip from a laptop's files back to files. That includes walking the folder, sending the listing, and warning of just the files that change or can't be opened or read.
 
-On one test machine, a first backup of 6 GB ran at 70 MB/s, a repeat at about 300 MB/s and a restore at 400 MB/s, with the server in 160 MB of memory. Reclaiming those 6 GB took half a minute.
+On one test machine, a first backup of 4 GB ran at 80 MB/s, a repeat at 200 MB/s and a restore at 400 MB/s, with the server in 150 MB of memory. Reclaiming those 4 GB took 20 seconds.
