@@ -1,7 +1,7 @@
 # Notes
 
 ## Open questions
-- **Is a chunk "read back" if it comes from a cache?** We took it to be, since a restore would get the same bytes, and the store has no way to read past its cache or the system's. So a backup can be confirmed over damage that shows only once the cached copy is gone, as after a restart. The store caches up to 32 MB of chunks under 16 KiB, and holds the latest that it saved.
+- **Do overlaps "count once" toward a restore's 1,000 paths?** We count a repeated path once, but `docs` and `docs/plan.txt` as two, since the snapshot is searched for each. No entry is restored twice.
 
 ## Rules that must always hold
 1. A snapshot that I was told is finished restores byte for byte, even after a crash, unless the server's disk damages it.
@@ -12,6 +12,9 @@
 6. Nobody else can list, restore or delete my snapshots.
 7. I'm never told that a backup is finished if a chunk that it needs was already unreadable on the server when it began, and still is.
 8. A file that can't be read costs me only the rest of that file, and never without a warning that names it and exit 3.
+9. Restoring part of a snapshot gives me exactly the entries that I chose and the folders above them, each as a whole restore would give it.
+10. Nobody else can learn my files' names or sizes by asking for files, versions or part of a snapshot.
+11. Damage or a deletion never makes a short answer look whole, except that `versions` may leave out a snapshot that's deleted meanwhile.
 
 ## Other rules
 - Space is counted in the chunks' own bytes, without listings or the store's overhead. The store's files shrink a little later, as it merges them, and traces of deleted data can stay in them for 90 days.
@@ -19,7 +22,7 @@
 - An open upload counts as a user of the chunks that it has sent or was told not to send, so it can lower what deleting a snapshot frees. It's listed, and can be deleted, like a snapshot.
 - An upload is refused at the first `ADD` that lists a damaged chunk, before any `NEED`. That page still counts in its size, and it holds the page's stored chunks.
 - A promise is for the moment that it's made. `DELETE` replies with the figure as of the deletion.
-- While a deletion's space is being reclaimed, `LIST` and `DELETE` wait, so that their figures are exact. Uploads and restores don't.
+- While a deletion's space is being reclaimed, `LIST` and `DELETE` wait, so that their figures are exact. Uploads, restores, `files` and `versions` don't.
 - If reclaiming a deletion's space fails, the server logs that and tries again every 5 seconds. `LIST` and `DELETE` fail for as long as it does, for every laptop, and with `ERR damaged` if it meets damage.
 - Once a damaged file has stopped the store's writes, a request that only waited to write gets `ERR failed`, since the store doesn't say why it can't.
 - Only the connection that began an upload can add to it. Once that has ended, the upload is deleted if it has saved nothing for 24 hours. That's by the server's clock, so after it's set a day ahead, an interrupted backup has to send its chunks again.
@@ -28,7 +31,12 @@
 - A laptop may have 10,000 backups.
 - A label has 1 to 100 letters, digits, dots, underscores or hyphens, and needn't be unique.
 - A connection is closed after 10 minutes of silence between requests, or a minute inside a request. So a backup may fail if the laptop takes over 9 minutes to find its next file, folder or chunk.
-- The server waits a day for a laptop to read more of a reply, and for its next request after a restore, since its disk may be slow.
+- The server waits a day for a laptop to read more of a reply, and for its next request after a restore or `files`, since its disk or its reader may be slow.
 - If a file is read to its end, but its size and times then can't be looked up, it's kept with the warning `PATH may have changed while it was read`.
 - The client restores only into a folder that doesn't exist yet.
 - A name that begins `.partial-tree-of-` is restored as `restoring-…`, and renamed just after the folder appears. A restore that's killed or fails at that moment leaves it so.
+- In a printed path, the control characters are U+0000 to U+001F and U+007F to U+009F.
+- In a PATH, any byte may be escaped, in either case of hex, and only a backslash has to be. `.` and `./` name no entry, so they're usage errors.
+- An `--except` needn't be below an `--only`, but the snapshot has to have it.
+- `files` prints as it goes, so a failure can come after some lines, each of which is right. `versions` prints its whole table or none of it.
+- A chunk that reaches the client and doesn't match its name also gets `PATH is damaged on the server`. Damage to a snapshot's listing names no file, since leaving one out wouldn't help.

@@ -39,7 +39,7 @@ When the refusal appears, act soon. Backups and restores that meet no damage go 
 5. Have every laptop back up again.
 
 ## Limits
-- Damage is noticed only when the data is read from the disk. A chunk that the store or the system still has in memory is read back from there, so a backup can be confirmed over damage that shows only later.
+- Damage is noticed only when the data is read from the disk. A chunk that the store or the system still has in memory counts as read back, so a backup can be confirmed over damage that shows only later.
 - Nothing is encrypted, so use it on a network that you trust, or through a tunnel.
 - A signed-in laptop can get any chunk that it can name or guess, so laptops that share a server must trust each other that far.
 - The server asks for any chunk that it doesn't have now, even one that it once had and reclaimed.
