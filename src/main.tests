@@ -991,6 +991,18 @@ test "the client leaves out what it can't open, and says so" {
   })
 }
 
+test "a link is left out, and its warning calls it a link" {
+  with_server(() => {
+    host("ann").write_file("home/a", "kept")
+    host("ann").run_function(() => file_details.make_symlink("a", "home/short\ncut"))
+    expect run_client("ann", "backup home home") == CommandResult {
+      exit_code: 3,
+      stdout: "snapshot 1: 1 file, 4 bytes, 4 sent\n",
+      stderr: "client: left out \"home/short\\x0acut\": it's a link\n",
+    }
+  })
+}
+
 // Writes over a file on Ann's laptop and then puts its time back, as `cp -p` and tag editors do.
 fn overwrite_keeping_time(path: Path, contents: Str) {
   host("ann").run_function(() => {

@@ -49,7 +49,7 @@ pub fn run(take session: Session, label: Label, top: io.Folder) -> Summary {
 
 // ## Walking the tree
 
-type Opened = file(Item, io.File, Version) | folder(Item, names: List<Text>)
+type Opened = file(Item, io.File, Version) | folder(Item, names: List<Text>) | link
 
 fn open(top: io.Folder, path: Str) -> Opened {
   tree_path = TreePath.of(system.raw_name_bytes(path)) else fail top.error(path, :too_large)
@@ -62,6 +62,7 @@ fn open(top: io.Folder, path: Str) -> Opened {
       :file(item, file, version)
     }
     :folder => :folder(item, top.list_names(path))
+    :link => :link
     else => fail top.error(path, :not_file)
   }
 }
@@ -81,6 +82,10 @@ fn Upload.add_all(edit self, top: io.Folder, prefix: Str, names: [Text]) fails e
       :folder(item, inner_names) => {
         @add(:folder(item))
         @add_all(top, "{path}/", inner_names)
+      }
+      :link => {
+        quoted: LogLine = "{top.name_of(path)}"
+        @warn("left out {quoted}: it's a link")
       }
     }
   }
