@@ -19,6 +19,13 @@ pub data Item { path: TreePath, mode: Mode }
 
 pub type Entry = folder(Item) | file(Item) | chunk(ChunkId)
 
+pub fn Entry.item(self) -> read Item? {
+  match self {
+    :folder(item) | :file(item) => item
+    :chunk(_) => none
+  }
+}
+
 pub fn chunks_in(entries: [Entry]) -> List<ChunkId> {
   claim every id: ChunkId { result.has(id) == entries.has(:chunk(id)) }
 
@@ -29,9 +36,11 @@ pub fn chunks_in(entries: [Entry]) -> List<ChunkId> {
 
 const unescaped = ascii_set_where(c => c is '!'..='~' and c != '%')
 
-fn Item.text(self) -> Text {
-  "{@mode.to_radix(8, 3)} {@path.percent_encode(keep: unescaped)}"
-}
+pub fn encode_path(path: [u8]) -> Text { path.percent_encode(keep: unescaped) }
+
+pub fn parse_path(word: Str) -> TreePath? { TreePath.of(try word.bytes.percent_decode()) }
+
+fn Item.text(self) -> Text { "{@mode.to_radix(8, 3)} {encode_path(@path)}" }
 
 pub fn Entry.line(self) -> Text {
   match self {
@@ -42,10 +51,7 @@ pub fn Entry.line(self) -> Text {
 }
 
 fn parse_item(mode: Str, path: Str) -> Item? {
-  Item {
-    path: try TreePath.of(try path.bytes.percent_decode()),
-    mode: try Mode.of(try mode.parse_digits(8)),
-  }
+  Item { path: try parse_path(path), mode: try Mode.of(try mode.parse_digits(8)) }
 }
 
 // `line` doesn't include its ending.

@@ -260,6 +260,41 @@ test "a restore that isn't being read doesn't hold up a shutdown" {
   })
 }
 
+// ## Looking into a snapshot
+
+// Makes a snapshot from these pages of entries, whose chunks the server has to have already.
+fn back_up_pages(connection: Str, pages: [Text]) {
+  expect send(connection, "BEGIN home\n").starts_with("OK ")
+  for page in pages {
+    expect send(connection, "ADD {page.lines().size}\n{page}") == need([])
+  }
+
+  expect send(connection, "FINISH\n") == "OK\n"
+}
+
+test "FILES gives the chosen entries, and adds up a file's chunks across pages" {
+  with_server(() => {
+    _ = back_up("ann", "ann", ["red"], unknown: ["red"])
+    red = chunk_line("red")
+    back_up_pages("ann", ["FOLDER 700 a\nFILE 600 a/b%20c\n", red, "{red}FILE 644 ab\n"])
+    (folder, inner, empty) =
+      ("FOLDER 700 a\n", "FILE 600 a/b%20c\nSIZE 6\n", "FILE 644 ab\nSIZE 0\n")
+    expect send("ann", "FILES 2 0\n") == "{folder}{inner}{empty}OK\n"
+    expect send("ann", "FILES 2 1\nONLY a\n") == "{folder}{inner}OK\n"
+    expect send("ann", "FILES 2 2\nONLY a\nEXCEPT a/b\n") == "ABSENT a/b\n"
+    expect send("ann", "FILES 2 1\nONLY a/b%20c\n") == "{inner}OK\n"
+    expect send("ann", "FILES 2 1\nEXCEPT a\n") == "{empty}OK\n"
+  })
+}
+
+test "a choice of paths that's malformed or contradicts itself is refused" {
+  with_server(() => {
+    _ = back_up("ann", "ann", [], unknown: [])
+    line = each("", "a", "ONLY", "ONLY ", "ONLY /a", "ONLY a b", "EXCEPT a%00", "EXCEPT a")
+    expect_refusal("ann", "FILES 1 2\nONLY a\n{line}\n", "bad_request")
+  })
+}
+
 // ## Deleting
 
 test "a deletion frees what was promised, and leaves what others use" {
@@ -335,7 +370,7 @@ test "no reply says whether someone else's backup exists, is finished or is bein
       if stage == "deleted" { expect send("ann", "DELETE 2\n") == "OK 0\n" }
     }
 
-    for request in ["RESTORE 2\n", "DELETE 2\n"] {
+    for request in ["RESTORE 2\n", "DELETE 2\n", "FILES 2 0\n", "FILES 2 1\nONLY diary\n"] {
       sign_in(request, "bo")
       expect_refusal(request, request, "missing")
     }

@@ -9,8 +9,10 @@ import server/listener { Connection }
 import server/saved_state
 import server/store
 import /share/chunk { Chunk, ChunkId }
-import /share/listing { Entry }
+import /share/listing { Entry, TreePath }
 import /share/protocol { BackupId, EntryCount, Label, Refusal, Request }
+import /share/selection { PathCount, Selection }
+import ./browse
 import ./connected { Connected }
 import ./state { change, database, Listed, Report, State }
 import ./sweeper
@@ -84,8 +86,8 @@ fn converse(edit connection: Connection, tokens: config.Tokens) {
   loop {
     request = read_request(edit connection)
 
-    // Hanging up after a restore would lose whatever the laptop hasn't taken from the socket yet.
-    connection.idle_timeout = if request is :restore(_) {
+    // Hanging up after a long reply would lose what the laptop hasn't taken from the socket yet.
+    connection.idle_timeout = if request is :restore(_) | :files(_, _) {
       restore_timeout
     } else {
       options.idle_timeout
@@ -127,7 +129,7 @@ fn read_text_line(edit connection: Connection, max_size: Size) -> Text {
 fn respond(edit connection: Connection, owner: Str, request: Request) {
   // The state is asked only about the backup that the request names, and in the caller's name.
   claim before State.begin(_, name, _, _) { name == owner }
-  claim before State.page(_, name, id, _) { name == owner and request == :restore(id) }
+  claim before State.page(_, name, id, _) { name == owner and is_about(request, id) }
   claim before State.chunk_bytes(_, name, id, _) { name == owner and request == :restore(id) }
   claim before State.report(_, name) { name == owner }
   claim before State.delete(_, name, id) { name == owner and request == :delete(id) }
@@ -135,9 +137,22 @@ fn respond(edit connection: Connection, owner: Str, request: Request) {
   match request {
     :begin(label) => upload(edit connection, owner, label)
     :restore(id) => restore(edit connection, owner, id)
+    :files(id, count) => {
+      chosen = read_selection(edit connection, count)
+      if confirm_paths(edit connection, owner, id, chosen) {
+        list_files(edit connection, owner, id, chosen)
+      }
+    }
     :list => connection.send(report_text(report(owner)))
     :delete(id) => connection.send("OK {delete(owner, id)}\n")
     :add(_) | :finish => fail Refusal.bad_request
+  }
+}
+
+spec fn is_about(request: Request, id: BackupId) -> Bool {
+  match request {
+    :restore(named) | :files(named, _) => named == id
+    else => false
   }
 }
 
@@ -253,13 +268,70 @@ fn receive_chunks(edit connection: Connection, id: BackupId, wanted: [ChunkId]) 
   }
 }
 
+// ## Looking into a snapshot
+
+fn read_selection(edit connection: Connection, count: PathCount) -> Selection {
+  var only = List<TreePath>(), except = List<TreePath>()
+  for _ in 0..count {
+    line = read_text_line(edit connection, listing.max_entry_line_size)
+    match selection.parse_choice(line) else fail Refusal.bad_request {
+      :only(path) => only.push(path)
+      :except(path) => except.push(path)
+    }
+  }
+
+  Selection.of(only, except) else fail Refusal.bad_request
+}
+
+// Returns whether the snapshot has every path that's named. If not, it has sent the whole reply.
+fn confirm_paths(edit connection: Connection, owner: Str, id: BackupId, chosen: Selection) -> Bool {
+  path = browse.absent_path(owner, id, chosen.paths()) else return true
+  connection.send("ABSENT {listing.encode_path(path)}\n")
+  false
+}
+
+// A file's size follows it, once the next entry or the listing's end shows that it's complete.
+fn list_files(edit connection: Connection, owner: Str, id: BackupId, chosen: Selection) {
+  var number = 0, output = List<u8>()
+  var size: Int? = none  // This is none unless the latest item is a chosen file.
+  while browse.page(owner, id, number) is some(page) {
+    for entry in page {
+      match entry {
+        :chunk(name) => size = size.map(so_far => so_far + name.size)
+        :folder(item) | :file(item) => {
+          if size.take() is some(total) { output.extend("SIZE {total}\n") }
+          if chosen.chooses(item.path) {
+            output.extend(entry.line())
+            if entry is :file(_) { size = 0 }
+          }
+        }
+      }
+
+      send_if_full(edit connection, edit output)
+      browse.take_turns()
+    }
+
+    number += 1
+  }
+
+  if size is some(total) { output.extend("SIZE {total}\n") }
+  output.extend("OK\n")
+  connection.send(output)
+}
+
+fn send_if_full(edit connection: Connection, edit output: List<u8>) {
+  if output.size >= send_size {
+    connection.send(output)
+    output.clear()
+  }
+}
+
 // ## Restoring
 
-// Each read is of the latest state, so that a slow caller doesn't keep deleted chunks on the disk.
 // If the snapshot is deleted meanwhile, the reply ends with a refusal in place of OK.
 fn restore(edit connection: Connection, owner: Str, id: BackupId) {
   var number = 0, output = List<u8>()
-  while store.read_state(database.state(), state => state.page(owner, id, number)) is some(page) {
+  while browse.page(owner, id, number) is some(page) {
     for entry in page {
       output.extend(entry.line())
       if entry is :chunk(name) {
@@ -268,10 +340,7 @@ fn restore(edit connection: Connection, owner: Str, id: BackupId) {
         )
       }
 
-      if output.size >= send_size {
-        connection.send(output)
-        output.clear()
-      }
+      send_if_full(edit connection, edit output)
     }
 
     number += 1
