@@ -14,6 +14,8 @@ pub type Selection { only: List<TreePath>, except: List<TreePath> }
 
 pub fn Selection.everything() -> Selection { Selection { only: [], except: [] } }
 
+pub fn Selection.under(take path: TreePath) -> Selection { Selection { only: [path], except: [] } }
+
 // Returns none if a path in `except` covers one in `only`.
 pub fn Selection.of(take only: List<TreePath>, take except: List<TreePath>) -> Selection? {
   if only.any(path => except.any(outer => covers(outer, path))) { return none }

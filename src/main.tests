@@ -1532,3 +1532,94 @@ test "the client restores nothing from a reply that's damaged or cut short" {
     expect read_file("copy/a") == if is_good { "red" } else { none }
   })
 }
+
+// ## Getting one file back
+
+fn printed(lines: [Text]) -> CommandResult {
+  CommandResult { stdout: lines.map(line => "{line}\n").join("") }
+}
+
+fn failed_with(message: Str) -> CommandResult {
+  CommandResult { exit_code: 1, stderr: "error: {message}\n" }
+}
+
+fn video() -> Text { noise(7, 200_000) }
+
+// Makes Ann's snapshots 1, 2, 4 and 5, Bo's snapshot 3, and Ann's unfinished upload 6.
+fn back_up_a_week() {
+  laptop = host("ann")
+  laptop.write_file("home/doc", "x")
+  laptop.write_file("home/docs/plan.txt", "one")
+  laptop.write_file("home/docs/q3 café.txt", "sums")
+  laptop.write_file("home/docs.txt", "")
+  laptop.write_file("home/video", video())
+  laptop.run_function(() => io.make_folders("home/docs/old"))
+  set_mode("home/docs", 0o750)
+  set_mode("home/docs/old", 0o700)
+  set_mode("home/docs/plan.txt", 0o600)
+  expect run_client("ann", "backup mon home").exit_code == 0
+  laptop.write_file("home/docs/plan.txt", "two")
+  set_mode("home/docs/plan.txt", 0o600)
+  expect run_client("ann", "backup tue home").exit_code == 0
+
+  host("bo").write_file("home/docs/plan.txt", "mine")
+  expect run_client("bo", "backup mon home").exit_code == 0
+
+  laptop.run_function(() => io.remove("home/docs/plan.txt"))
+  expect run_client("ann", "backup wed home").exit_code == 0
+  laptop.write_file("home/docs/plan.txt", "one")
+  set_mode("home/docs/plan.txt", 0o644)
+  expect run_client("ann", "backup thu home").exit_code == 0
+
+  expect begin("upload", "ann") == 6
+  expect send("upload", "ADD 1\nFOLDER 750 docs\n") == need([])
+  expect send("upload", add_file("docs/plan.txt", ["one"])) == need([])
+}
+
+const monday_files: List<Text> = [
+  "file 644 1 doc",
+  "folder 750 - docs",
+  "folder 700 - docs/old",
+  "file 600 3 docs/plan.txt",
+  "file 644 4 docs/q3 café.txt",
+  "file 644 0 docs.txt",
+  "file 644 200000 video",
+]
+
+test "files prints what a path covers, by whole names" {
+  with_server(() => {
+    back_up_a_week()
+    expect run_client("ann", "files 1") == printed(monday_files)
+    expect run_client("ann", "files 1 ./docs/") == printed(monday_files[1..5])
+    expect run_client("ann", "files 1 doc") == printed(monday_files[..1])
+    expect run_client("ann", "files 1 'docs/q3 café.txt'") == printed(monday_files[4..5])
+  })
+}
+
+test "a path that a snapshot lacks is named, but only to its owner once it's finished" {
+  with_server(() => {
+    back_up_a_week()
+    for (owner, command, message) in [
+      ("ann", "files 4 docs/plan.txt", "snapshot 4 has no docs/plan.txt"),
+      ("ann", `files 4 'doc/é \x0a\xff'`, `snapshot 4 has no doc/é \x0a\xff`),
+      ("bo", "files 1", "there's no such backup"),
+      ("bo", "files 1 doc", "there's no such backup"),
+      ("bo", "files 1 nothing", "there's no such backup"),
+      ("bo", "files 6", "there's no such backup"),
+      ("ann", "files 9 doc", "there's no such backup"),
+      ("ann", "files 6", "that backup wasn't finished"),
+      ("ann", "files 6 nothing", "that backup wasn't finished"),
+    ] {
+      expect run_client(owner, command) == failed_with(message)
+    }
+  })
+}
+
+test "a bad path is a usage error, before the server is asked" {
+  with_server(() => {
+    send_sigterm()
+    for command in ["files 1 /docs", "files 1 docs/../doc"] {
+      expect run_client("ann", command).exit_code == 2
+    }
+  })
+}

@@ -4,7 +4,10 @@ import io
 import settings
 import unicode
 import /share/protocol { BackupId, Label }
+import /share/selection { Selection }
 import ./backup
+import ./browse
+import ./paths { PathArgument }
 import ./restore
 import ./session { bad_reply, Session }
 
@@ -15,6 +18,7 @@ data Destination {
 type Command =
   | backup(label: Label, folder: cli.File)  // make a snapshot of a folder
   | list  // show the backups, and the space that deleting each would free
+  | files(id: BackupId, path: PathArgument?)  // show what a snapshot holds, or what a path covers
   | restore(id: BackupId, Destination)  // restore a snapshot into a new folder
   | delete(id: BackupId)  // delete a snapshot or an upload
 
@@ -59,6 +63,8 @@ fn run(options: Options, token: settings.Secret) -> u8 {
   match options.command {
     :backup(label, folder) => return back_up(server, label, folder.path())
     :list => list(edit server)
+    :files(id, none) => browse.files(edit server, id, Selection.everything())
+    :files(id, some(given)) => browse.files(edit server, id, Selection.under(given.path))
     :restore(id, destination) => restore.run(edit server, id, destination.into.path())
     :delete(id) => delete(edit server, id)
   }

@@ -2,9 +2,11 @@
 import error
 import net
 import settings
+import system
 import server/listener
 import /share/listing
-import /share/protocol { Refusal }
+import /share/protocol { BackupId, Refusal }
+import ./paths
 
 // A LIST or a DELETE may have to wait while a large snapshot's space is reclaimed.
 const timeout = 1h
@@ -44,6 +46,17 @@ pub fn Session.read_line(edit self) -> Text {
   }
 
   line
+}
+
+// Reads a line of a snapshot's entries, or returns none once the server confirms that it sent all.
+pub fn Session.read_listing_line(edit self, id: BackupId) -> Text? {
+  line = @read_line()
+  if line.strip_prefix("ABSENT ") is some(word) {
+    path = paths.show(listing.parse_path(word) else fail bad_reply())
+    fail error.other("snapshot {id} has no {system.unquoted_line(path)}")
+  }
+
+  if line == "OK" { none } else { line }
 }
 
 pub fn Session.read_ok(edit self) {
