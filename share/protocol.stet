@@ -18,6 +18,7 @@ pub type Request =
   | add(EntryCount)
   | finish
   | restore(BackupId)
+  | pick(BackupId, PathCount)
   | files(BackupId, PathCount)
   | list
   | delete(BackupId)
@@ -48,6 +49,7 @@ pub fn parse_request(line: Str) -> Request? {
     ["ADD", count] => :add(try EntryCount.of(try count.to_u64()))
     ["FINISH"] => :finish
     ["RESTORE", id] => :restore(try parse_backup_id(id))
+    ["PICK", id, count] => :pick(try parse_backup_id(id), try PathCount.of(try count.to_u64()))
     ["FILES", id, count] => :files(try parse_backup_id(id), try PathCount.of(try count.to_u64()))
     ["LIST"] => :list
     ["DELETE", id] => :delete(try parse_backup_id(id))
@@ -62,5 +64,5 @@ test "a malformed request isn't parsed" {
   expect parse_request(each("", "BEGIN", "BEGIN ", "BEGIN a b", "BEGIN a/b", "begin a")) is none
   expect parse_request(each("ADD", "ADD 0", "ADD 1001", "ADD -1", "FINISH 1")) is none
   expect parse_request(each("RESTORE 0", "RESTORE x", "RESTORE 9223372036854775808")) is none
-  expect parse_request(each("FILES 1", "FILES 0 0", "FILES 1 1001", "FILES 1 -1")) is none
+  expect parse_request("{each("FILES", "PICK")} {each("1", "0 0", "1 1001", "1 -1")}") is none
 }

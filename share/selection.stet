@@ -30,6 +30,11 @@ pub fn Selection.chooses(self, path: [u8]) -> Bool {
     and not @except.any(outer => covers(outer, path))
 }
 
+// Whether a restore needs the entry at this path, because it's chosen or is above one that is.
+pub fn Selection.restores(self, path: [u8]) -> Bool {
+  @chooses(path) or @only.any(inner => covers(path, inner))
+}
+
 // ## Lines
 
 // How a request ends: with the number of paths, and then a line for each.

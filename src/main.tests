@@ -291,7 +291,7 @@ test "a choice of paths that's malformed or contradicts itself is refused" {
   with_server(() => {
     _ = back_up("ann", "ann", [], unknown: [])
     line = each("", "a", "ONLY", "ONLY ", "ONLY /a", "ONLY a b", "EXCEPT a%00", "EXCEPT a")
-    expect_refusal("ann", "FILES 1 2\nONLY a\n{line}\n", "bad_request")
+    expect_refusal("ann", "{each("FILES", "PICK")} 1 2\nONLY a\n{line}\n", "bad_request")
   })
 }
 
@@ -370,7 +370,14 @@ test "no reply says whether someone else's backup exists, is finished or is bein
       if stage == "deleted" { expect send("ann", "DELETE 2\n") == "OK 0\n" }
     }
 
-    for request in ["RESTORE 2\n", "DELETE 2\n", "FILES 2 0\n", "FILES 2 1\nONLY diary\n"] {
+    for request in [
+      "RESTORE 2\n",
+      "DELETE 2\n",
+      "FILES 2 0\n",
+      "FILES 2 1\nONLY diary\n",
+      "PICK 2 0\n",
+      "PICK 2 1\nEXCEPT diary\n",
+    ] {
       sign_in(request, "bo")
       expect_refusal(request, request, "missing")
     }
@@ -1496,7 +1503,7 @@ test "a restore that's refused because another is under way doesn't pass for one
     command = "BACKUP_TOKEN=x --server server:9000 restore 1 --into copy"
     _ = host("ann").start_command(command, program: "client")
     expect send("impostor", "") == "LOGIN x\n"
-    expect send("impostor", "OK\n") == "RESTORE 1\n"
+    expect send("impostor", "OK\n") == "PICK 1 0\n"
 
     result = run_client("ann", "restore 1 --into copy")
     expect (result.exit_code, result.stderr) == (1, "error: \"copy\": it's busy\n")
@@ -1523,7 +1530,7 @@ test "the client restores nothing from a reply that's damaged or cut short" {
       () => run_command(command, program: "client"),
       () => {
         expect send("impostor", "") == "LOGIN x\n"
-        expect send("impostor", "OK\n") == "RESTORE 1\n"
+        expect send("impostor", "OK\n") == "PICK 1 0\n"
         _ = send("impostor", reply)
         close("impostor")
       },
@@ -1599,8 +1606,9 @@ test "files prints what a path covers, by whole names" {
 test "a path that a snapshot lacks is named, but only to its owner once it's finished" {
   with_server(() => {
     back_up_a_week()
+    no_plan = "snapshot 4 has no docs/plan.txt"
     for (owner, command, message) in [
-      ("ann", "files 4 docs/plan.txt", "snapshot 4 has no docs/plan.txt"),
+      ("ann", "files 4 docs/plan.txt", no_plan),
       ("ann", `files 4 'doc/é \x0a\xff'`, `snapshot 4 has no doc/é \x0a\xff`),
       ("bo", "files 1", "there's no such backup"),
       ("bo", "files 1 doc", "there's no such backup"),
@@ -1609,8 +1617,13 @@ test "a path that a snapshot lacks is named, but only to its owner once it's fin
       ("ann", "files 9 doc", "there's no such backup"),
       ("ann", "files 6", "that backup wasn't finished"),
       ("ann", "files 6 nothing", "that backup wasn't finished"),
+      ("ann", "restore 4 --only doc --only docs/plan.txt --into r", no_plan),
+      ("ann", "restore 4 --except docs/plan.txt --into r", no_plan),
+      ("bo", "restore 1 --only doc --into r", "there's no such backup"),
+      ("ann", "restore 6 --only nothing --into r", "that backup wasn't finished"),
     ] {
       expect run_client(owner, command) == failed_with(message)
+      expect host(owner).run_function(() => io.list_names(".")) == ["home"]
     }
   })
 }
@@ -1618,8 +1631,74 @@ test "a path that a snapshot lacks is named, but only to its owner once it's fin
 test "a bad path is a usage error, before the server is asked" {
   with_server(() => {
     send_sigterm()
-    for command in ["files 1 /docs", "files 1 docs/../doc"] {
+    for command in [
+      "files 1 /docs",
+      "files 1 docs/../doc",
+      "restore 1 --only docs/old --except docs --into r",
+      "restore 1 --only doc --except ./doc/ --into r",
+      "restore 1 --except /doc --into r",
+    ] {
       expect run_client("ann", command).exit_code == 2
     }
+  })
+}
+
+// Restores into a new folder of Ann's, and returns "PATH MODE CONTENTS" for everything in it.
+fn restore_into(folder: Path, arguments: Str) -> List<Text> {
+  expect run_client("ann", "restore {arguments} --into {folder.display()}") == CommandResult {}
+  tree_at(folder).map(((path, contents)) => {
+    metadata = host("ann").run_function(() => {
+      file_details.metadata_in(io.Folder.open_to_read(folder), path)
+    })
+
+    "{path} {(metadata else panic("it was just listed")).mode.to_radix(8, 3)} {contents else "-"}"
+  })
+}
+
+test "a restore gives just what's chosen, and the folders above it" {
+  with_server(() => {
+    back_up_a_week()
+    expect restore_into("a", "2 --only docs/plan.txt") == ["docs 750 -", "docs/plan.txt 600 two"]
+    expect restore_into("b", "1 --only video") == ["video 644 {video()}"]
+    expect restore_into("c", "1 --only docs/plan.txt --only docs --only doc --except docs/old")
+      == ["doc 644 x", "docs 750 -", "docs/plan.txt 600 one", "docs/q3 café.txt 644 sums"]
+    expect restore_into("d", "1 --only docs/old") == ["docs 750 -", "docs/old 700 -"]
+    expect restore_into("e", "1 --except doc --except docs --except docs.txt --except video") == []
+    expect run_client("ann", "restore 1 --only doc --into d").exit_code == 1
+
+    sign_in("ann", "ann")
+    expect send("ann", "PICK 2 1\nONLY docs/plan.txt\n")
+      == "FOLDER 750 docs\nFILE 600 docs/plan.txt\n{chunk_line("two")}twoOK\n"
+  })
+}
+
+test "a restore takes 1,000 different paths, however often they're repeated" {
+  with_server(() => {
+    sign_in("ann", "ann")
+    names = List.filled_by(1_002, number => number.zero_pad(4))
+    back_up_pages(
+      "ann",
+      names.chunks(501).map(page => page.map(name => "FILE 644 {name}\n").join("")),
+    )
+    most = names[..999].map(name => "--except {name} ").join("") + "--only 1001"
+    expect restore_into("a", "1 {most} --only ./1001 --except 0000") == ["1001 644 "]
+    expect run_client("ann", "restore 1 {most} --only 1000 --into b").exit_code == 2
+  })
+}
+
+test "an odd name can be pasted from files into a restore" {
+  with_server(() => {
+    odd = system.decode_file_name(concat(["a\n\\", [0xff], "z"]))
+    host("ann").run_function(() => {
+      top = io.Folder.open_or_create("home")
+      for name in ["100%", odd[..]] { top.save(name, "x") }
+      file_details.make_symlink("100%", "home/link")
+    })
+
+    result = run_client("ann", "backup odd home")
+    expect (result.exit_code, result.stderr) == (3, "client: left out \"home/link\": it's a link\n")
+    expect run_client("ann", "files 1") == printed(["file 644 1 100%", `file 644 1 a\x0a\x5c\xffz`])
+    expect restore_into("a", "1 --only 100%") == ["100% 644 x"]
+    expect restore_into("b", `1 --only 'a\x0a\x5c\xffz'`) == ["{odd} 644 x"]
   })
 }

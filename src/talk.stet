@@ -87,7 +87,7 @@ fn converse(edit connection: Connection, tokens: config.Tokens) {
     request = read_request(edit connection)
 
     // Hanging up after a long reply would lose what the laptop hasn't taken from the socket yet.
-    connection.idle_timeout = if request is :restore(_) | :files(_, _) {
+    connection.idle_timeout = if request is :restore(_) | :pick(_, _) | :files(_, _) {
       restore_timeout
     } else {
       options.idle_timeout
@@ -130,13 +130,22 @@ fn respond(edit connection: Connection, owner: Str, request: Request) {
   // The state is asked only about the backup that the request names, and in the caller's name.
   claim before State.begin(_, name, _, _) { name == owner }
   claim before State.page(_, name, id, _) { name == owner and is_about(request, id) }
-  claim before State.chunk_bytes(_, name, id, _) { name == owner and request == :restore(id) }
+  claim before State.chunk_bytes(_, name, id, _) {
+    name == owner and is_about(request, id) and request is :restore(_) | :pick(_, _)
+  }
+
   claim before State.report(_, name) { name == owner }
   claim before State.delete(_, name, id) { name == owner and request == :delete(id) }
 
   match request {
     :begin(label) => upload(edit connection, owner, label)
-    :restore(id) => restore(edit connection, owner, id)
+    :restore(id) => restore(edit connection, owner, id, Selection.everything())
+    :pick(id, count) => {
+      chosen = read_selection(edit connection, count)
+      if confirm_paths(edit connection, owner, id, chosen) {
+        restore(edit connection, owner, id, chosen)
+      }
+    }
     :files(id, count) => {
       chosen = read_selection(edit connection, count)
       if confirm_paths(edit connection, owner, id, chosen) {
@@ -151,7 +160,7 @@ fn respond(edit connection: Connection, owner: Str, request: Request) {
 
 spec fn is_about(request: Request, id: BackupId) -> Bool {
   match request {
-    :restore(named) | :files(named, _) => named == id
+    :restore(named) | :pick(named, _) | :files(named, _) => named == id
     else => false
   }
 }
@@ -329,10 +338,15 @@ fn send_if_full(edit connection: Connection, edit output: List<u8>) {
 // ## Restoring
 
 // If the snapshot is deleted meanwhile, the reply ends with a refusal in place of OK.
-fn restore(edit connection: Connection, owner: Str, id: BackupId) {
+fn restore(edit connection: Connection, owner: Str, id: BackupId, chosen: Selection) {
   var number = 0, output = List<u8>()
+  var is_wanted = false  // A chunk goes with its file, which may be on an earlier page.
   while browse.page(owner, id, number) is some(page) {
     for entry in page {
+      browse.take_turns()
+      if entry.item() is some(item) { is_wanted = chosen.restores(item.path) }
+      if not is_wanted { continue }
+
       output.extend(entry.line())
       if entry is :chunk(name) {
         output.append(

@@ -3,6 +3,7 @@ import cli
 import io
 import settings
 import unicode
+import /share/listing { TreePath }
 import /share/protocol { BackupId, Label }
 import /share/selection { Selection }
 import ./backup
@@ -11,15 +12,28 @@ import ./paths { PathArgument }
 import ./restore
 import ./session { bad_reply, Session }
 
-data Destination {
-  into: cli.File,  // the folder to create
+data RestoreOptions {
+  into: cli.File,              // the folder to create
+  only: List<PathArgument>,    // restore just what this path covers
+  except: List<PathArgument>,  // leave out what this path covers
+}
+  where distinct(only).size + distinct(except).size <= selection.max_paths,
+    "--only and --except take at most 1,000 paths in all",
+    selection_of(only, except) is not none, "an --except covers an --only"
+
+RestoreOptions is cli.Cli { only as "--only PATH", except as "--except PATH" }
+
+fn distinct(given: [PathArgument]) -> List<TreePath> { Set.of(given.map(it => it.path)).keys() }
+
+fn selection_of(only: [PathArgument], except: [PathArgument]) -> Selection? {
+  Selection.of(distinct(only), distinct(except))
 }
 
 type Command =
   | backup(label: Label, folder: cli.File)  // make a snapshot of a folder
   | list  // show the backups, and the space that deleting each would free
   | files(id: BackupId, path: PathArgument?)  // show what a snapshot holds, or what a path covers
-  | restore(id: BackupId, Destination)  // restore a snapshot into a new folder
+  | restore(id: BackupId, RestoreOptions)  // restore a snapshot into a new folder
   | delete(id: BackupId)  // delete a snapshot or an upload
 
 // Keeps snapshots on a backup server. It signs in with the token in BACKUP_TOKEN.
@@ -65,7 +79,10 @@ fn run(options: Options, token: settings.Secret) -> u8 {
     :list => list(edit server)
     :files(id, none) => browse.files(edit server, id, Selection.everything())
     :files(id, some(given)) => browse.files(edit server, id, Selection.under(given.path))
-    :restore(id, destination) => restore.run(edit server, id, destination.into.path())
+    :restore(id, given) => {
+      chosen = selection_of(given.only, given.except) else panic("the options were checked")
+      restore.run(edit server, id, chosen, given.into.path())
+    }
     :delete(id) => delete(edit server, id)
   }
 

@@ -1,10 +1,11 @@
-// Restores a snapshot into a new folder, which appears only once all of it has been checked.
+// Restores all or part of a snapshot into a new folder, which appears only once it's all checked.
 import error
 import file_trees
 import io
 import system { EntryMetadata, UnpackStep }
 import /share/listing
 import /share/protocol { BackupId }
+import /share/selection { Selection }
 import ./session { bad_reply, Session }
 import ./stand_ins { StandIns }
 
@@ -23,28 +24,31 @@ fn tree_options() -> system.TreeOptions {
   }
 }
 
-pub fn run(edit server: Session, id: BackupId, folder: Path) {
-  server.send("RESTORE {id}\n")
+pub fn run(edit server: Session, id: BackupId, chosen: Selection, folder: Path) {
+  server.send("PICK {id} {chosen.text()}")
   keep = file_trees.Preserve { times: false, modes: true }
   var paths = StandIns()
   _ = file_trees.save_tree_preserving(folder, tree_options(), keep, none, (_, bytes) => {
-    read_step(edit server, edit paths, edit bytes)
+    read_step(edit server, id, edit paths, edit bytes)
   })
 
   paths.rename_all(io.Folder.open_to_edit(folder))
 }
 
 // Reads the next entry. If it's a chunk, its bytes are added to `file_bytes`.
-fn read_step(edit server: Session, edit paths: StandIns, edit file_bytes: List<u8>) -> UnpackStep {
-  line = server.read_line()
-  if line == "OK" { return :done }  // The server confirms that it sent everything.
-
+fn read_step(
+  edit server: Session,
+  id: BackupId,
+  edit paths: StandIns,
+  edit file_bytes: List<u8>,
+) -> UnpackStep {
+  line = server.read_listing_line(id) else return :done
   match listing.parse_entry(line) else fail bad_reply() {
     :folder(item) => :folder(paths.add(item.path), metadata_of(item))
     :file(item) => :file(paths.add(item.path), metadata_of(item))
-    :chunk(id) => {
-      bytes = server.read_bytes(id.size)
-      if not id.matches(bytes) { fail error.other("the server sent a damaged chunk") }
+    :chunk(name) => {
+      bytes = server.read_bytes(name.size)
+      if not name.matches(bytes) { fail error.other("the server sent a damaged chunk") }
       file_bytes.append(bytes)
       :bytes
     }
