@@ -974,6 +974,11 @@ const refused_as_damaged: CommandResult = CommandResult {
   stderr: "error: the server's stored data is damaged\n",
 }
 
+fn refused_for_file(path: Str) -> CommandResult {
+  stderr = "client: {path} is damaged on the server\n{refused_as_damaged.stderr}"
+  CommandResult { exit_code: 1, stderr }
+}
+
 test "a backup that needs a damaged chunk is refused, whoever makes it and however often" {
   with_server(() => {
     _ = back_up_both_and_damage_ann()
@@ -986,7 +991,7 @@ test "a backup that needs a damaged chunk is refused, whoever makes it and howev
     start([])
     expect run_client("ann", "backup home home") == refused_as_damaged
 
-    expect run_client("ann", "restore 1 --into copy") == refused_as_damaged
+    expect run_client("ann", "restore 1 --into copy") == refused_for_file("mail")
     expect not host("ann").edit_disk(disk => disk.is_folder("copy"))
   })
 }
@@ -1517,6 +1522,7 @@ test "the client restores nothing from a reply that's damaged or cut short" {
       (whole + "OK\n", true),
       (whole.replace("red", "rod") + "OK\n", false),
       (whole + "ERR missing\n", false),
+      (whole + "DAMAGED\nOK\n", false),
       (whole + whole + "OK\n", false),
       (whole + "FILE 644 ../b\nOK\n", false),
       (whole + "FOLDER 755 b\n{chunk_line("red")}redOK\n", false),
@@ -1536,6 +1542,8 @@ test "the client restores nothing from a reply that's damaged or cut short" {
       },
     )
     expect result.exit_code == if is_good { 0 } else { 1 }
+    expect result.stderr.starts_with("client: a is damaged on the server\nerror: ")
+      == (reply.contains("rod") or reply.contains("DAMAGED"))
     expect read_file("copy/a") == if is_good { "red" } else { none }
   })
 }
@@ -1700,5 +1708,31 @@ test "an odd name can be pasted from files into a restore" {
     expect run_client("ann", "files 1") == printed(["file 644 1 100%", `file 644 1 a\x0a\x5c\xffz`])
     expect restore_into("a", "1 --only 100%") == ["100% 644 x"]
     expect restore_into("b", `1 --only 'a\x0a\x5c\xffz'`) == ["{odd} 644 x"]
+  })
+}
+
+test "a damaged chunk costs only its file, which a restore names" {
+  with_server(() => {
+    back_up_a_week()
+    whole = restore_into("whole", "1")
+    _ = damage(video()[each(0, 100_000, 199_000)..][..32])
+    expect run_client("ann", "files 1") == printed(monday_files)
+    for options in ["", "--only video", "--except docs"] {
+      expect run_client("ann", "restore 1 {options} --into r") == refused_for_file("video")
+      expect host("ann").run_function(() => io.list_names(".")) == ["home", "whole"]
+    }
+
+    expect restore_into("r", "1 --except video") == whole[..6]
+  })
+}
+
+test "of the chosen files that share a damaged chunk, the first is named, as it can be typed" {
+  with_server(() => {
+    for name in ["a\n", "b", "c"] { host("ann").write_file("home/{name}", noise(1, 9_000)) }
+    host("ann").write_file("home/d", video())
+    expect run_client("ann", "backup home home").exit_code == 0
+    _ = damage(noise(1, 9_000))
+    expect run_client("ann", "restore 1 --into r") == refused_for_file(`a\x0a`)
+    expect run_client("ann", `restore 1 --except 'a\x0a' --into r`) == refused_for_file("b")
   })
 }

@@ -139,11 +139,11 @@ fn respond(edit connection: Connection, owner: Str, request: Request) {
 
   match request {
     :begin(label) => upload(edit connection, owner, label)
-    :restore(id) => restore(edit connection, owner, id, Selection.everything())
+    :restore(id) => restore(edit connection, owner, id, Selection.everything(), marks_damage: false)
     :pick(id, count) => {
       chosen = read_selection(edit connection, count)
       if confirm_paths(edit connection, owner, id, chosen) {
-        restore(edit connection, owner, id, chosen)
+        restore(edit connection, owner, id, chosen, marks_damage: true)
       }
     }
     :files(id, count) => {
@@ -338,7 +338,14 @@ fn send_if_full(edit connection: Connection, edit output: List<u8>) {
 // ## Restoring
 
 // If the snapshot is deleted meanwhile, the reply ends with a refusal in place of OK.
-fn restore(edit connection: Connection, owner: Str, id: BackupId, chosen: Selection) {
+// With `marks_damage`, the reply goes right up to a damaged chunk, so that its file can be named.
+fn restore(
+  edit connection: Connection,
+  owner: Str,
+  id: BackupId,
+  chosen: Selection,
+  marks_damage: Bool,
+) {
   var number = 0, output = List<u8>()
   var is_wanted = false  // A chunk goes with its file, which may be on an earlier page.
   while browse.page(owner, id, number) is some(page) {
@@ -347,11 +354,20 @@ fn restore(edit connection: Connection, owner: Str, id: BackupId, chosen: Select
       if entry.item() is some(item) { is_wanted = chosen.restores(item.path) }
       if not is_wanted { continue }
 
-      output.extend(entry.line())
       if entry is :chunk(name) {
-        output.append(
-          store.read_state(database.state(), state => state.chunk_bytes(owner, id, name))
-        )
+        bytes = read_chunk(owner, id, name) catch error.Error(failure) {
+          if marks_damage and failure.cause is :damaged {
+            output.extend("DAMAGED\n")
+            connection.send(output)
+          }
+
+          fail failure
+        }
+
+        output.extend(entry.line())
+        output.append(bytes)
+      } else {
+        output.extend(entry.line())
       }
 
       send_if_full(edit connection, edit output)
@@ -362,6 +378,10 @@ fn restore(edit connection: Connection, owner: Str, id: BackupId, chosen: Select
 
   output.extend("OK\n")
   connection.send(output)
+}
+
+fn read_chunk(owner: Str, id: BackupId, name: ChunkId) -> List<u8> {
+  store.read_state(database.state(), state => state.chunk_bytes(owner, id, name))
 }
 
 // ## Listing and deleting

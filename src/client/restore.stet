@@ -3,9 +3,10 @@ import error
 import file_trees
 import io
 import system { EntryMetadata, UnpackStep }
-import /share/listing
+import /share/listing { TreePath }
 import /share/protocol { BackupId }
 import /share/selection { Selection }
+import ./paths
 import ./session { bad_reply, Session }
 import ./stand_ins { StandIns }
 
@@ -24,35 +25,50 @@ fn tree_options() -> system.TreeOptions {
   }
 }
 
+type Reader { id: BackupId, stand_ins: StandIns, latest_file: TreePath? = none }
+
 pub fn run(edit server: Session, id: BackupId, chosen: Selection, folder: Path) {
   server.send("PICK {id} {chosen.text()}")
   keep = file_trees.Preserve { times: false, modes: true }
-  var paths = StandIns()
+  var reader = Reader { id, stand_ins: StandIns() }
   _ = file_trees.save_tree_preserving(folder, tree_options(), keep, none, (_, bytes) => {
-    read_step(edit server, id, edit paths, edit bytes)
+    reader.read_step(edit server, edit bytes)
   })
 
-  paths.rename_all(io.Folder.open_to_edit(folder))
+  reader.stand_ins.rename_all(io.Folder.open_to_edit(folder))
 }
 
 // Reads the next entry. If it's a chunk, its bytes are added to `file_bytes`.
-fn read_step(
-  edit server: Session,
-  id: BackupId,
-  edit paths: StandIns,
-  edit file_bytes: List<u8>,
-) -> UnpackStep {
-  line = server.read_listing_line(id) else return :done
+fn Reader.read_step(edit self, edit server: Session, edit file_bytes: List<u8>) -> UnpackStep {
+  line = server.read_listing_line(@id) else return :done
+  if line == "DAMAGED" {
+    @name_damaged_file()
+    _ = server.read_line()  // This fails with the refusal that follows.
+    fail bad_reply()
+  }
+
   match listing.parse_entry(line) else fail bad_reply() {
-    :folder(item) => :folder(paths.add(item.path), metadata_of(item))
-    :file(item) => :file(paths.add(item.path), metadata_of(item))
+    :folder(item) => :folder(@stand_ins.add(item.path), metadata_of(item))
+    :file(item) => {
+      @latest_file = item.path
+      :file(@stand_ins.add(item.path), metadata_of(item))
+    }
     :chunk(name) => {
       bytes = server.read_bytes(name.size)
-      if not name.matches(bytes) { fail error.other("the server sent a damaged chunk") }
+      if not name.matches(bytes) {
+        @name_damaged_file()
+        fail error.other("the server sent a damaged chunk")
+      }
+
       file_bytes.append(bytes)
       :bytes
     }
   }
+}
+
+fn Reader.name_damaged_file(self) {
+  path = @latest_file else fail bad_reply()
+  io.print_error("client: {paths.show(path)} is damaged on the server")
 }
 
 // Others don't get to write, since a snapshot has no groups or sticky bits to limit who could.
