@@ -71,6 +71,10 @@ pub fn parse_entry(line: Str) -> Entry? {
 // path that comes twice, a file inside a file, or a chunk that's in no file.
 pub type Position = start | in_folder(TreePath) | in_file(TreePath)
 
+pub fn comes_before(path: [u8], other: [u8]) -> Bool {
+  path.split('/').list() < other.split('/').list()
+}
+
 // Returns the position after these entries, or none if one of them is out of place.
 pub fn Position.after(self, entries: [Entry]) -> Position? {
   var position = copy self

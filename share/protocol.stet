@@ -12,7 +12,8 @@ pub type Label = Text
 pub const max_page_entries = 1_000
 pub type EntryCount = Int where 1 <= it <= max_page_entries
 
-// After `begin`, a connection takes only `add` and `finish`, until it has finished.
+// After `begin`, a connection takes only `add` and `finish`, until it has finished. A request's
+// paths are on the lines that follow it.
 pub type Request =
   | begin(Label)
   | add(EntryCount)
@@ -20,6 +21,7 @@ pub type Request =
   | restore(BackupId)
   | pick(BackupId, PathCount)
   | files(BackupId, PathCount)
+  | versions
   | list
   | delete(BackupId)
 
@@ -51,6 +53,7 @@ pub fn parse_request(line: Str) -> Request? {
     ["RESTORE", id] => :restore(try parse_backup_id(id))
     ["PICK", id, count] => :pick(try parse_backup_id(id), try PathCount.of(try count.to_u64()))
     ["FILES", id, count] => :files(try parse_backup_id(id), try PathCount.of(try count.to_u64()))
+    ["VERSIONS"] => :versions
     ["LIST"] => :list
     ["DELETE", id] => :delete(try parse_backup_id(id))
     else => none

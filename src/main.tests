@@ -382,6 +382,7 @@ test "no reply says whether someone else's backup exists, is finished or is bein
       expect_refusal(request, request, "missing")
     }
 
+    expect send("bo", "VERSIONS\ndiary\n") == "OK 0\n"
     expect list("bo") == (3, ["1 snapshot 3 3"])
   })
 }
@@ -1642,6 +1643,8 @@ test "a bad path is a usage error, before the server is asked" {
     for command in [
       "files 1 /docs",
       "files 1 docs/../doc",
+      `versions 'a\b'`,
+      `versions 'a\x00'`,
       "restore 1 --only docs/old --except docs --into r",
       "restore 1 --only doc --except ./doc/ --into r",
       "restore 1 --except /doc --into r",
@@ -1734,5 +1737,30 @@ test "of the chosen files that share a damaged chunk, the first is named, as it 
     _ = damage(noise(1, 9_000))
     expect run_client("ann", "restore 1 --into r") == refused_for_file(`a\x0a`)
     expect run_client("ann", `restore 1 --except 'a\x0a' --into r`) == refused_for_file("b")
+  })
+}
+
+// Takes the time out of each row of a table of versions.
+fn without_started(rows: [Str]) -> List<Text> {
+  rows.map(row => {
+    words = row.words().list()
+    "{words[0]} {words[2..].join(" ")}"
+  })
+}
+
+test "versions numbers a file's contents in its owner's snapshots" {
+  with_server(() => {
+    back_up_a_week()
+    result = run_client("ann", "versions docs/plan.txt")
+    lines = result.stdout.lines()
+    expect (result.exit_code, result.stderr) == (0, "")
+    expect lines[0] == "ID  STARTED                   BYTES  VERSION  LABEL"
+    expect lines[1].starts_with(" 1  2027-03-01T") and lines[1].ends_with("Z      3        1  mon")
+    expect without_started(lines[1..]) == ["1 3 1 mon", "2 3 2 tue", "5 3 1 thu"]
+    expect without_started(run_client("bo", "versions docs/plan.txt").stdout.lines()[1..])
+      == ["3 4 1 mon"]
+
+    expect run_client("ann", "versions docs") == failed_with("no snapshot has that file")
+    expect run_client("bo", "versions video") == failed_with("no snapshot has that file")
   })
 }

@@ -284,6 +284,11 @@ fn State.snapshot_of(self, owner: Str, id: BackupId) -> Backup {
   backup
 }
 
+// Returns the owner's snapshots, oldest first.
+pub fn State.snapshots(self, owner: Str) -> List<(BackupId, Backup)> {
+  @backups.all_with_key(it => it.owner, owner).to_list().filter(row => row.1.stage is :finished)
+}
+
 // Returns a page of a snapshot's listing, or none if the listing ends before it.
 pub fn State.page(self, owner: Str, id: BackupId, number: Size) -> List<Entry>? {
   claim succeeds == @may_restore(owner, id)

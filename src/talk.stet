@@ -12,7 +12,7 @@ import /share/chunk { Chunk, ChunkId }
 import /share/listing { Entry, TreePath }
 import /share/protocol { BackupId, EntryCount, Label, Refusal, Request }
 import /share/selection { PathCount, Selection }
-import ./browse
+import ./browse { Version }
 import ./connected { Connected }
 import ./state { change, database, Listed, Report, State }
 import ./sweeper
@@ -127,13 +127,18 @@ fn read_text_line(edit connection: Connection, max_size: Size) -> Text {
 }
 
 fn respond(edit connection: Connection, owner: Str, request: Request) {
-  // The state is asked only about the backup that the request names, and in the caller's name.
+  // The state is asked only about the backup that a request names, if any, and in the caller's
+  // name.
   claim before State.begin(_, name, _, _) { name == owner }
-  claim before State.page(_, name, id, _) { name == owner and is_about(request, id) }
+  claim before State.page(_, name, id, _) {
+    name == owner and (is_about(request, id) or request is :versions)
+  }
+
   claim before State.chunk_bytes(_, name, id, _) {
     name == owner and is_about(request, id) and request is :restore(_) | :pick(_, _)
   }
 
+  claim before State.snapshots(_, name) { name == owner }
   claim before State.report(_, name) { name == owner }
   claim before State.delete(_, name, id) { name == owner and request == :delete(id) }
 
@@ -151,6 +156,11 @@ fn respond(edit connection: Connection, owner: Str, request: Request) {
       if confirm_paths(edit connection, owner, id, chosen) {
         list_files(edit connection, owner, id, chosen)
       }
+    }
+    :versions => {
+      line = read_text_line(edit connection, listing.max_entry_line_size)
+      path = listing.parse_path(line) else fail Refusal.bad_request
+      connection.send(versions_text(browse.versions(owner, path)))
     }
     :list => connection.send(report_text(report(owner)))
     :delete(id) => connection.send("OK {delete(owner, id)}\n")
@@ -326,6 +336,15 @@ fn list_files(edit connection: Connection, owner: Str, id: BackupId, chosen: Sel
   if size is some(total) { output.extend("SIZE {total}\n") }
   output.extend("OK\n")
   connection.send(output)
+}
+
+fn versions_text(rows: [Version]) -> Text {
+  var text = "OK {rows.size}\n"
+  for Version { id, backup, size, number } in rows {
+    text.add("{id} {time.format(backup.started)} {size} {number} {backup.label}\n")
+  }
+
+  text
 }
 
 fn send_if_full(edit connection: Connection, edit output: List<u8>) {

@@ -1,4 +1,6 @@
 // Shows what snapshots hold.
+import error
+import unicode
 import /share/listing
 import /share/protocol { BackupId }
 import /share/selection { Selection }
@@ -16,4 +18,17 @@ pub fn files(edit server: Session, id: BackupId, chosen: Selection) {
 
     Console.print("{kind} {item.mode.to_radix(8, 3)} {size} {paths.show(item.path)}")
   }
+}
+
+pub fn versions(edit server: Session, path: [u8]) {
+  server.send("VERSIONS\n{listing.encode_path(path)}\n")
+  count = server.read_number("OK")
+  if count == 0 { fail error.other("no snapshot has that file") }
+
+  var rows: List<List<Text>> = [["ID", "STARTED", "BYTES", "VERSION", "LABEL"]]
+  for _ in 0..count {
+    rows.push(server.read_line().split(' ').map(word => Text(word)))
+  }
+
+  Console.print(unicode.format_table(rows, [:right, :left, :right, :right]).trim_end())
 }

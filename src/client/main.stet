@@ -33,6 +33,7 @@ type Command =
   | backup(label: Label, folder: cli.File)  // make a snapshot of a folder
   | list  // show the backups, and the space that deleting each would free
   | files(id: BackupId, path: PathArgument?)  // show what a snapshot holds, or what a path covers
+  | versions(path: PathArgument)  // show the snapshots that have a file, and where it differs
   | restore(id: BackupId, RestoreOptions)  // restore a snapshot into a new folder
   | delete(id: BackupId)  // delete a snapshot or an upload
 
@@ -79,6 +80,7 @@ fn run(options: Options, token: settings.Secret) -> u8 {
     :list => list(edit server)
     :files(id, none) => browse.files(edit server, id, Selection.everything())
     :files(id, some(given)) => browse.files(edit server, id, Selection.under(given.path))
+    :versions(given) => browse.versions(edit server, given.path)
     :restore(id, given) => {
       chosen = selection_of(given.only, given.except) else panic("the options were checked")
       restore.run(edit server, id, chosen, given.into.path())
