@@ -1764,3 +1764,223 @@ test "versions numbers a file's contents in its owner's snapshots" {
     expect run_client("bo", "versions video") == failed_with("no snapshot has that file")
   })
 }
+
+// ## A model of choosing
+
+// A folder has no pieces at all.
+data ModelEntry { path: Text, mode: Text, pieces: List<Text>? }
+
+// These are in depth-first order, which isn't the order of their bytes.
+const model_paths: List<Text> = [
+  "a", "a/a", "a/a/a", "a/a/b", "a/aa", "a/b", "a-", "a-/a", "aa", "b", "b/a", "c",
+]
+
+fn draw_tree(edit rng: random.Rng) -> List<ModelEntry> {
+  contents: List<Text> = ["", "a", "a bb", "bb a", "abb", "a ".repeat(30), "a ".repeat(29) + "b"]
+  var tree = List<ModelEntry>()
+  for path in model_paths {
+    parent = path.cut_last('/').0
+    has_parent = not path.has('/') or tree.any(it => it.path == parent and it.pieces is none)
+    if not has_parent or rng.below(6) == 0 { continue }
+
+    is_folder = model_paths.has("{path}/a") == (rng.below(5) > 0)
+    pieces = contents[rng.below(contents.size)].words().map(word => Text(word))
+    mode = "7{rng.below(8)}0"
+    tree.push(ModelEntry { path, mode, pieces: if is_folder { none } else { pieces } })
+  }
+
+  tree
+}
+
+fn ModelEntry.line(self) -> Text {
+  "{if @pieces is none { "FOLDER" } else { "FILE" }} {@mode} {@path}\n"
+}
+
+// Makes snapshots 2 and up from drawn trees, whose listings are cut into pages anywhere.
+fn back_up_drawn_trees(edit rng: random.Rng, count: Size) -> List<List<ModelEntry>> {
+  _ = back_up("bo", "bo", ["a", "b", "bb", "abb"], unknown: ["a", "b", "bb", "abb"])
+  sign_in("ann", "ann")
+  trees = List.filled_by(count, _ => draw_tree(edit rng))
+  for tree in trees {
+    var pages = List<Text>()
+    usual_size = 1 + rng.below(6)
+    for entry in tree {
+      for line in [entry.line()] + (entry.pieces else []).map(piece => chunk_line(piece)) {
+        if pages.is_empty() or rng.below(usual_size) == 0 { pages.push("") }
+        pages[pages.size - 1].add(line)
+      }
+    }
+
+    back_up_pages("ann", pages)
+  }
+
+  trees
+}
+
+fn is_covered(path: Str, outers: [Text]) -> Bool {
+  outers.any(outer => "{path}/".starts_with("{outer}/"))
+}
+
+// Returns the replies to FILES and to PICK.
+fn model_replies(tree: [ModelEntry], only: [Text], except: [Text]) -> (Text, Text) {
+  for path in only + except {
+    if not tree.any(entry => entry.path == path) { return ("ABSENT {path}\n", "ABSENT {path}\n") }
+  }
+
+  wanted = tree.map(entry => entry.path).filter(path => only.is_empty() or is_covered(path, only))
+  chosen = wanted.filter(path => not is_covered(path, except))
+  var files = "", picked = ""
+  for entry in tree {
+    if chosen.has(entry.path) {
+      files.add(entry.line())
+      picked.add(entry.line())
+      pieces = entry.pieces else continue
+      files.add("SIZE {pieces.join("").size}\n")
+      for piece in pieces { picked.add(chunk_line(piece) + piece) }
+    } else if chosen.any(path => path.starts_with("{entry.path}/")) {
+      picked.add(entry.line())
+    }
+  }
+
+  (files + "OK\n", picked + "OK\n")
+}
+
+test "FILES and PICK agree with a model, whatever is chosen and wherever the pages end" {
+  with_server(() => {
+    var rng = random.new(each(0..3))
+    for at, tree in back_up_drawn_trees(edit rng, 5) {
+      for _ in 0..60 {
+        only = List.filled_by(rng.below(4), _ => model_paths[rng.below(model_paths.size)])
+        except = List.filled_by(rng.below(3), _ => model_paths[rng.below(model_paths.size)])
+        lines = only.map(path => "ONLY {path}\n") + except.map(path => "EXCEPT {path}\n")
+        request = "{at + 2} {lines.size}\n{lines.join("")}"
+        if only.any(path => is_covered(path, except)) {
+          expect_refusal("ann", "PICK {request}", "bad_request")
+          close("ann")
+          sign_in("ann", "ann")
+        } else {
+          expect (send("ann", "FILES {request}"), send("ann", "PICK {request}"))
+            == model_replies(tree, only, except)
+        }
+      }
+    }
+  })
+}
+
+test "VERSIONS agrees with a model, wherever the pages end" {
+  with_server(() => {
+    var rng = random.new(each(0..3))
+    trees = back_up_drawn_trees(edit rng, 15)
+    back_up_pages("ann", [])
+    for path in model_paths + ["0", "a/ab", "z"] {
+      var rows = List<Text>(), seen = List<List<Text>>()
+      for at, tree in trees {
+        pieces = tree.first_where(entry => entry.path == path)?.pieces else continue
+        seen.push_unique(pieces)
+        number = 1 + (seen.find(pieces) else panic("it was just added"))
+        rows.push("{at + 2} {pieces.join("").size} {number} home")
+      }
+
+      reply = send("ann", "VERSIONS\n{path}\n")
+      expect reply.starts_with("OK {rows.size}\n")
+      expect without_started(reply.lines()[1..]) == rows
+    }
+  })
+}
+
+// ## Short answers
+
+// Pages of empty files, whose names are long and don't compress.
+fn long_pages() -> List<Text> {
+  lines = List.filled_by(1_000, at => "FILE 644 {at.zero_pad(3)}{noise(at, 240)}\n")
+  lines.chunks(100).map(page => page.join(""))
+}
+
+test "a listing that's damaged anywhere gives no short answer, and has no file blamed" {
+  with_server(() => {
+    pages = long_pages()
+    sign_in("ann", "ann")
+    back_up_pages("ann", pages)
+    name = pages[each(0, 4, 9)].lines()[3].trim_prefix("FILE 644 ")
+    _ = damage(name[100..200])
+
+    path = name.replace("\\", `\x5c`)
+    for command in [
+      "versions '{path}'",
+      "files 1 '{path}'",
+      "restore 1 --only '{path}' --into r",
+      "restore 1 --into r",
+    ] {
+      expect run_client("ann", command) == refused_as_damaged
+    }
+
+    expect CommandResult { ..run_client("ann", "files 1"), stdout: "" } == refused_as_damaged
+  })
+}
+
+test "FILES and PICK wait for a slow reader, but don't end with OK if the snapshot is deleted" {
+  with_server(() => {
+    for connection in ["ann", "slow"] { sign_in(connection, "ann") }
+    back_up_pages("ann", long_pages())
+    (request, line_end) = each(("FILES 1 0\n", "\nSIZE 0\n"), ("PICK 1 0\n", "\n"))
+    whole = long_pages().join("").replace("\n", line_end) + "OK\n"
+    _ = write_bytes("slow", request, 0s)
+    wait(1s)  // The server sends until the connection is full.
+    if each(true, false) {
+      expect send("ann", "DELETE 1\n") == "OK 0\n"
+      expect send("slow", "").strip_suffix("ERR missing\n") is some(sent)
+        and whole.starts_with(sent)
+    } else {
+      wait(23h)
+      expect send("slow", "") == whole
+      wait(23h)
+      expect not write_bytes("slow", "", 1s).is_closed()
+    }
+  })
+}
+
+test "a snapshot that's deleted during VERSIONS is left out, and takes no number" {
+  with_server(() => {
+    for piece in ["red", "green", "blue"] {
+      _ = back_up(piece, "bo", [piece], unknown: [piece])
+      sign_in("ann's {piece}", "ann")
+
+      // With its other files, the page is too large for the store's cache.
+      back_up_pages("ann's {piece}", ["{long_pages()[0]}FILE 644 a\n{chunk_line(piece)}"])
+    }
+
+    move_rows_to_files()
+    for connection in ["ann", "asker"] { sign_in(connection, "ann") }
+    (reply, deletion) = sim.pause_at_file_operation(
+      1,
+      10s,
+      () => send("asker", "VERSIONS\na\n"),
+      _ => send("ann", "DELETE 4\n"),
+    )
+    expect deletion == "OK 0\n"
+    expect reply.starts_with("OK 2\n")
+    expect without_started(reply.lines()[1..]) == ["2 3 1 home", "6 4 2 home"]
+  })
+}
+
+test "files and versions fail if their reply is cut short" {
+  with_server(() => {
+    (command, reply, stdout) = each(
+      ("files 1", "FILE 644 a\n", ""),
+      ("files 1", "FILE 644 a\nSIZE 1", ""),
+      ("files 1", "FILE 644 a\nSIZE 12\n", "file 644 12 a\n"),
+      ("versions a", "OK 2\n1 2027-03-01T09:00:00Z 3 1 mon\n", ""),
+    )
+
+    listen_at("impostor", 9000)
+    arguments = "BACKUP_TOKEN=x --server server:9000 {command}"
+    client_process = host("ann").start_command(arguments, program: "client")
+    expect send("impostor", "") == "LOGIN x\n"
+    _ = send("impostor", "OK\n")
+    _ = send("impostor", reply)
+    close("impostor")
+    expect client_process.wait_for_exit(1m) == 1
+    expect (client_process.stdout(), client_process.stderr())
+      == (stdout, "error: the connection to the server was lost\n")
+  })
+}
