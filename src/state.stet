@@ -286,6 +286,16 @@ fn State.snapshot_of(self, owner: Str, id: BackupId) -> Backup {
 
 // Returns the owner's snapshots, oldest first.
 pub fn State.snapshots(self, owner: Str) -> List<(BackupId, Backup)> {
+  claim every row in result {
+    @may_restore(owner, row.0) and identical(@backups.row(row.0), some(row.1))
+  }
+
+  claim every id: BackupId {
+    if @may_restore(owner, id) {
+      any row in result { row.0 == id }
+    }
+  }
+
   @backups.all_with_key(it => it.owner, owner).to_list().filter(row => row.1.stage is :finished)
 }
 

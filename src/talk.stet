@@ -365,10 +365,17 @@ fn restore(
   chosen: Selection,
   marks_damage: Bool,
 ) {
+  // No chunk is read for a file that was passed over.
+  claim before read_chunk(_, _, _) { last Selection.restores returned true }
+
   var number = 0, output = List<u8>()
   var is_wanted = false  // A chunk goes with its file, which may be on an earlier page.
   while browse.page(owner, id, number) is some(page) {
+    invariant if is_wanted { last Selection.restores returned true }
+
     for entry in page {
+      invariant if is_wanted { last Selection.restores returned true }
+
       browse.take_turns()
       if entry.item() is some(item) { is_wanted = chosen.restores(item.path) }
       if not is_wanted { continue }
