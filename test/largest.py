@@ -1,5 +1,5 @@
 #!/usr/bin/env python3
-"""Sends the largest pages that the protocol allows, from several laptops at once, to a server
+"""Sends the largest requests that the protocol allows, from several laptops at once, to a server
 that has 512 MB of memory."""
 import hashlib
 import os
@@ -69,7 +69,20 @@ def large_chunks(first, count):
 
 def long_paths():
     padding = "%FF" * (PATH_SIZE - 4)
-    return round_trip([f"FILE 644 {number:04}{padding}" for number in range(PAGE_ENTRIES)], {})
+    paths = [f"{number:04}{padding}" for number in range(PAGE_ENTRIES)]
+    page = [f"FILE 644 {path}" for path in paths]
+    backup = round_trip(page, {})
+
+    laptop = Laptop()
+    choices = [f"ONLY {path}" for path in paths[1:]] + [f"EXCEPT {paths[0]}"]
+    with_sizes = [line for entry in page[1:] for line in (entry, "SIZE 0")]
+    for request, lines in [("PICK", page[1:]), ("FILES", with_sizes)]:
+        first = laptop.ask(f"{request} {backup} {len(choices)}", *choices)
+        assert [first, *(laptop.read_line() for _ in lines)] == [*lines, "OK"]
+
+    count = int(laptop.ask("VERSIONS", paths[-1]).removeprefix("OK "))
+    assert backup in [int(laptop.read_line().split()[0]) for _ in range(count)]
+    return backup
 
 
 server = subprocess.Popen(

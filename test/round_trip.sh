@@ -49,6 +49,15 @@ client restore 1 --into restored-monday
 diff -r monday restored-monday
 cmp <(modes monday) <(modes restored-monday)
 
+# Odd names are pasted back as they're printed.
+[ "$(client files 1 'two\x0alines')" = 'file 644 10 two\x0alines' ] || fail "files is wrong"
+[ "$(client versions large | awk '{ printf "%s ", $4 }')" = "VERSION 1 2 " ] || fail "versions is wrong"
+client restore 1 --only large --only '\xff\xfe' --only ./-dash --only private/key --into part
+mkdir chosen
+(cd monday && cp -a --parents large $'\xff\xfe' ./-dash private/key ../chosen)
+diff -r chosen part
+cmp <(modes chosen) <(modes part)
+
 promised=$(client list | awk '$1 == 1 { print $5 }')
 before=$(stored_bytes)
 [ "$(client delete 1)" = "freed $promised bytes" ] || fail "the deletion didn't free $promised bytes"
@@ -61,6 +70,7 @@ mkdir odd && echo kept > odd/file && ln -s file odd/link && mkfifo odd/pipe
 code=0
 client backup odd odd 2> warnings || code=$?
 [ $code = 3 ] && [ "$(grep -c 'left out' warnings)" = 2 ] || fail "odd files gave exit code $code"
+grep -qx "client: left out \"odd/link\": it's a link" warnings || fail "a link wasn't called one"
 client restore 3 --into restored-odd
 [ "$(ls restored-odd)" = file ] || fail "odd files were restored"
 
