@@ -374,8 +374,6 @@ fn restore(
     invariant if is_wanted { last Selection.restores returned true }
 
     for entry in page {
-      invariant if is_wanted { last Selection.restores returned true }
-
       browse.take_turns()
       if entry.item() is some(item) { is_wanted = chosen.restores(item.path) }
       if not is_wanted { continue }
