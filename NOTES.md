@@ -2,6 +2,7 @@
 
 ## Open questions
 - **Do overlaps "count once" toward a restore's 1,000 paths?** We count a repeated path once, but `docs` and `docs/plan.txt` as two, since the snapshot is searched for each. No entry is restored twice.
+- **Do the 10 seconds for `versions` hold for a file of any size?** We took them not to. It takes longer for a file of over 15 GB that's in each of 365 snapshots. Doing better needs a saved digest for each file, which existing snapshots don't have.
 
 ## Rules that must always hold
 1. A snapshot that I was told is finished restores byte for byte, even after a crash, unless the server's disk damages it.

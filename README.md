@@ -22,8 +22,20 @@ A snapshot has files and folders with their modes, but no times or owners. A res
 
 If an unchanged file can't be read to its end, as with a bad sector, the snapshot keeps the chunks that were cut before the failure, which may be none. The client warns of how many bytes are kept, finishes the snapshot and exits with 3.
 
+## Getting one file back
+    out/client --server 127.0.0.1:7070 files 1 docs
+    out/client --server 127.0.0.1:7070 versions docs/plan.txt
+    out/client --server 127.0.0.1:7070 restore 1 --only docs --except docs/old --into /tmp/found
+
+A PATH is relative to the backed-up folder, and covers that entry and everything below it, by whole names. Each byte of a backslash, a control character or invalid UTF-8 is printed as `\xNN`, and a PATH is read in that form. A leading `./` and a trailing `/` are ignored, so write `./-x` for a name that begins with a dash. A bad PATH is a usage error, with exit 2.
+- `files ID [PATH]` prints `file MODE BYTES PATH` or `folder MODE - PATH` for each entry that PATH covers, or else for all.
+- `versions PATH` has a row for each of your snapshots with a file at that path. VERSION numbers the file's different contents from 1, whatever its mode.
+- `restore` takes up to 1,000 different paths. It gives what an `--only` covers, or everything if there's none, less what an `--except` covers, along with the folders above. An `--only` that an `--except` covers is a usage error.
+
+If the snapshot lacks a PATH, `files` or `restore` says so and exits with 1, and nothing is created.
+
 ## If the server's disk goes bad
-Before the server tells a laptop not to send a chunk, it reads that chunk back and checks it. If it's damaged, the backup is refused with `ERR damaged`, and stays listed as an upload. Any other request that meets damaged data gets the same refusal. The client prints "error: the server's stored data is damaged", and exits with 1.
+Before the server tells a laptop not to send a chunk, it reads that chunk back and checks it. If it's damaged, the backup is refused with `ERR damaged`, and stays listed as an upload. Any other request that meets damaged data gets the same refusal. The client prints "error: the server's stored data is damaged", and exits with 1. A restore that meets a damaged chunk first prints `client: PATH is damaged on the server`, so run it again with `--except PATH` to get the rest.
 
 The server repairs nothing, and doesn't ask for a damaged chunk again, so **keep copies of the data folder on another disk.** Its files change while it runs, so stop the server, copy the whole folder, and start it again:
 
@@ -44,7 +56,9 @@ When the refusal appears, act soon. Backups and restores that meet no damage go 
 - A signed-in laptop can get any chunk that it can name or guess, so laptops that share a server must trust each other that far.
 - The server asks for any chunk that it doesn't have now, even one that it once had and reclaimed.
 - A snapshot stays until its owner deletes it.
-- A restore is all or nothing, so names that differ only in case need a disk that tells them apart.
+- A restore is all or nothing, so names that differ only in case need a disk that tells them apart, or a restore each.
+- `versions` reads the file's list of chunks in each snapshot, which takes about 2 seconds for each TB that its rows add up to. So a year of a file over 15 GB takes more than 10 seconds, as can a path that would come just after it and isn't there.
+- The client makes every restore by `PICK`, so upgrade the server before the laptops.
 - A file that's merely open for writing gets no warning. Close a database before backing it up.
 - There's no quota of bytes, so one laptop can fill the server's disk.
 
@@ -58,10 +72,15 @@ A request is a line of words. A refusal is `ERR word` (share/protocol.stet expla
 | `ADD n`, and n entries (1 to 1,000) | `NEED k`, and k `CHUNK` lines. Send those chunks' bytes in that order, with nothing between them, and get `OK`. |
 | `FINISH` | `OK`, once the snapshot is on disk |
 | `RESTORE id` | The entries, with each `CHUNK` line followed by its bytes, and then `OK` |
+| `PICK id n`, and n choices (0 to 1,000) | The same, for the chosen entries and the folders above them. If a chunk is damaged, the reply has all that comes before it, then `DAMAGED`, and then `ERR damaged`. |
+| `FILES id n`, and n choices | The chosen `FOLDER` and `FILE` lines, with `SIZE bytes` after each `FILE`, and then `OK` |
+| `VERSIONS`, and a line with a path | `OK n`, and n lines of `id started bytes version label` |
 | `LIST` | `OK n stored-bytes`, and n lines of `id snapshot\|upload started bytes frees label` |
 | `DELETE id` | `OK freed-bytes` |
 
 An entry is `FOLDER mode path`, `FILE mode path` or `CHUNK sha256 size`, and a file's chunks follow it. A mode is octal, a hash is hex, a path is percent-encoded and has at most 4,096 bytes, and a chunk has 1 to 262,144. Entries go depth first, with each folder's names in the order of their bytes.
+
+A choice is a line, `ONLY path` or `EXCEPT path`, that works as the client's option does. An `ONLY` that an `EXCEPT` covers gets `ERR bad_request`. If the snapshot lacks any of the paths, the whole reply is `ABSENT path`, and the connection stays open. Otherwise a reply to `RESTORE`, `PICK` or `FILES` is whole only if it ends with `OK`.
 
 ## What's proved
 The proofs take the store's word for what its tables do and for when a change is saved, and the library's for SHA-256. So they don't cover a disk that damages what it has saved. They're about a state that began empty and that only this server has changed, and they don't rule out a panic.
@@ -75,12 +94,17 @@ The proofs take the store's word for what its tables do and for when a change is
 - The space that's promised for deleting a backup is the size of the chunks that it uses and no other backup does. The deletion reports that figure, and its steps free exactly that much. An upload that claims one of those chunks in between keeps it.
 - Deletions are carried out one at a time, and one that's refused or has to wait changes nothing. Once they're done, no chunk is stored that no backup uses.
 - A list has each of its owner's backups once, and no others. Its total is the size of all the stored chunks.
+- The snapshots that `versions` is given to search are all of its owner's finished ones, and no others.
 - Reading or deleting someone else's backup gets the same refusal as one that doesn't exist.
 
 **Of a connection:**
-- Each request is made in the name that the library found for its token, and a restore or a deletion is of the backup that it asked for.
+- Each request is made in the name that the library found for its token, and a restore, a `FILES` or a deletion is of the backup that it asked for. So no request is given a page of someone else's listing.
 - It adds only to the upload that it began, and `FINISH` gets its `OK` only after the store has saved that upload as a snapshot.
 - Before an upload is finished, each chunk that it listed has had bytes checked against its name since that upload began.
+
+**Of the test that chooses entries by their paths:**
+- It chooses exactly what an `--only` covers, or everything if there's none, less what an `--except` covers, by whole names.
+- For a restore, it passes each chosen path and every path above one, and nothing else.
 
 **Of the client:**
 - If a file stays as it is, and is read with no failure or warning, the chunks that are listed for it add up to the file, in order.
@@ -94,6 +118,9 @@ The proofs take the store's word for what its tables do and for when a change is
 
 ## What's only tested
 - Parsing requests, saving the entries that were sent, and writing the replies, including the whole of a restore's. Those replies are compared with a plain model.
+- That `PICK` and `FILES` send just the entries that pass that test, each with its own chunks or size, and notice a path that's absent.
+- Finding a file in each snapshot and numbering its versions, and printing and reading a PATH.
+- That damage or a deletion never makes a short answer look whole, and that the right file is named as damaged.
 - That confirmed snapshots and deletions survive crashes, power failures and a failing disk.
 - That the bytes checked for a chunk that isn't sent are the stored ones, and that a request that meets damaged data gets `ERR damaged`.
 - That the test of a page's order refuses just the listings that couldn't be restored.
@@ -101,4 +128,4 @@ The proofs take the store's word for what its tables do and for when a change is
 - That the server waits for a laptop whose disk is slow.
 - The rest of the client, and so the whole trip from a laptop's files back to files. That includes walking the folder, sending the listing, and warning of just the files that change or can't be opened or read.
 
-On one test machine, a first backup of 4 GB ran at 80 MB/s, a repeat at 200 MB/s and a restore at 400 MB/s, with the server in 150 MB of memory. Reclaiming those 4 GB took 20 seconds.
+On one test machine, a first backup of 4 GB ran at 80 MB/s, a repeat at 200 MB/s and a restore at 400 MB/s, with the server in 150 MB of memory. Reclaiming those 4 GB took 20 seconds. `versions` took under half a second for 365 snapshots of 50,000 files, which slow/year.py checks against a limit of 10.
