@@ -1,13 +1,12 @@
 # Notes
 
 ## Open questions
-- **Do overlaps "count once" toward a restore's 1,000 paths?** We count a repeated path once, but `docs` and `docs/plan.txt` as two, since the snapshot is searched for each. No entry is restored twice.
-- **Do the 10 seconds for `versions` hold for a file of any size?** We took them not to. It takes longer for a file of over 15 GB that's in each of 365 snapshots. Doing better needs a saved digest for each file, which existing snapshots don't have.
+- **Is a dry run's total the sum of the backups' FREES?** We took it not to be. It's what deleting them all would free, so it also counts the chunks that they share with each other and with no other backup, which are in nobody's FREES. It can be far more than the sum by hand. The ticket's cases fit either reading.
 
 ## Rules that must always hold
 1. A snapshot that I was told is finished restores byte for byte, even after a crash, unless the server's disk damages it.
 2. No deletion takes a chunk that my snapshot or my open upload relies on.
-3. The space that I'm promised for deleting a snapshot is exactly the bytes that only it uses, and deleting it frees them.
+3. The space that I'm promised for deleting a snapshot is exactly the bytes that only it uses, and deleting it frees them. For several backups, it's exactly the bytes that only they use.
 4. I'm never asked for a chunk that the server already has.
 5. Nobody can put wrong bytes under a chunk's name.
 6. Nobody else can list, restore or delete my snapshots.
@@ -16,15 +15,18 @@
 9. Restoring part of a snapshot gives me exactly the entries that I chose and the folders above them, each as a whole restore would give it.
 10. Nobody else can learn my files' names or sizes by asking for files, versions or part of a snapshot.
 11. Damage or a deletion never makes a short answer look whole, except that `versions` may leave out a snapshot that's deleted meanwhile.
+12. A dry run changes nothing.
+13. `delete` removes only the backups that I named, and none at all if any of them wasn't mine when I asked.
 
 ## Other rules
 - Space is counted in the chunks' own bytes, without listings or the store's overhead. The store's files shrink a little later, as it merges them, and traces of deleted data can stay in them for 90 days.
 - Two uploads that list a new chunk at the same time are both asked for it. It's stored once.
 - An open upload counts as a user of the chunks that it has sent or was told not to send, so it can lower what deleting a snapshot frees. It's listed, and can be deleted, like a snapshot.
 - An upload is refused at the first `ADD` that lists a damaged chunk, before any `NEED`. That page still counts in its size, and it holds the page's stored chunks.
-- A promise is for the moment that it's made. `DELETE` replies with the figure as of the deletion.
-- While a deletion's space is being reclaimed, `LIST` and `DELETE` wait, so that their figures are exact. Uploads, restores, `files` and `versions` don't.
-- If reclaiming a deletion's space fails, the server logs that and tries again every 5 seconds. `LIST` and `DELETE` fail for as long as it does, for every laptop, and with `ERR damaged` if it meets damage.
+- A promise is for the moment that it's made. `DELETE` replies with the figure as of the deletion, and a dry run with the figure as of when it was asked.
+- Several backups are deleted one at a time, and their total adds up each one's figure as of its own deletion. One that expires or is deleted by another command before its turn adds nothing, and isn't an error. An upload that finishes before its turn is still deleted.
+- While a deletion's space is being reclaimed, `list` and `delete` wait, so that their figures are exact. Uploads, restores, `files`, `versions` and dry runs don't.
+- If reclaiming a deletion's space fails, the server logs that and tries again every 5 seconds. `list` and `delete` fail for as long as it does, for every laptop, and with `ERR damaged` if it meets damage.
 - Once a damaged file has stopped the store's writes, a request that only waited to write gets `ERR failed`, since the store doesn't say why it can't.
 - Only the connection that began an upload can add to it. Once that has ended, the upload is deleted if it has saved nothing for 24 hours. That's by the server's clock, so after it's set a day ahead, an interrupted backup has to send its chunks again.
 - If a snapshot is deleted while it's being restored, the restore may end with `ERR missing`. One that ends with `OK` is whole.
@@ -38,6 +40,7 @@
 - A name that begins `.partial-tree-of-` is restored as `restoring-…`, and renamed just after the folder appears. A restore that's killed or fails at that moment leaves it so.
 - In a printed path, the control characters are U+0000 to U+001F and U+007F to U+009F.
 - In a PATH, any byte may be escaped, in either case of hex, and only a backslash has to be. `.` and `./` name no entry, so they're usage errors.
+- Toward a restore's 1,000 paths, a repeated path counts once, but two that overlap count as two.
 - An `--except` needn't be below an `--only`, but the snapshot has to have it.
 - `files` prints as it goes, so a failure can come after some lines, each of which is right. `versions` prints its whole table or none of it.
 - A chunk that reaches the client and doesn't match its name also gets `PATH is damaged on the server`. Damage to a snapshot's listing names no file, since leaving one out wouldn't help.
