@@ -12,8 +12,11 @@ pub type Label = Text
 pub const max_page_entries = 1_000
 pub type EntryCount = Int where 1 <= it <= max_page_entries
 
+pub const max_ids = 1_000
+pub type IdCount = Int where 1 <= it <= max_ids
+
 // After `begin`, a connection takes only `add` and `finish`, until it has finished. A request's
-// paths are on the lines that follow it.
+// paths or ids are on the lines that follow it.
 pub type Request =
   | begin(Label)
   | add(EntryCount)
@@ -24,6 +27,7 @@ pub type Request =
   | versions
   | list
   | delete(BackupId)
+  | clear(IdCount)
 
 // The server sends one as `ERR name`.
 pub table Refusal | meaning: LogLine {
@@ -56,6 +60,7 @@ pub fn parse_request(line: Str) -> Request? {
     ["VERSIONS"] => :versions
     ["LIST"] => :list
     ["DELETE", id] => :delete(try parse_backup_id(id))
+    ["CLEAR", count] => :clear(try IdCount.of(try count.to_u64()))
     else => none
   }
 }
@@ -68,4 +73,5 @@ test "a malformed request isn't parsed" {
   expect parse_request(each("ADD", "ADD 0", "ADD 1001", "ADD -1", "FINISH 1")) is none
   expect parse_request(each("RESTORE 0", "RESTORE x", "RESTORE 9223372036854775808")) is none
   expect parse_request("{each("FILES", "PICK")} {each("1", "0 0", "1 1001", "1 -1")}") is none
+  expect parse_request("CLEAR{each("", " 0", " 1001", " 1 2")}") is none
 }

@@ -383,6 +383,7 @@ test "no reply says whether someone else's backup exists, is finished or is bein
     }
 
     expect send("bo", "VERSIONS\ndiary\n") == "OK 0\n"
+    expect send("bo", with_ids("CLEAR", [1, 2])) == "ABSENT 2\n"
     expect list("bo") == (3, ["1 snapshot 3 3"])
   })
 }
@@ -1982,5 +1983,100 @@ test "files and versions fail if their reply is cut short" {
     expect client_process.wait_for_exit(1m) == 1
     expect (client_process.stdout(), client_process.stderr())
       == (stdout, "error: the connection to the server was lost\n")
+  })
+}
+
+// ## Deleting several backups
+
+fn with_ids(word: Str, ids: [Int]) -> Text {
+  "{word} {ids.size}\n" + ids.map(id => "{id}\n").join("")
+}
+
+// Sends a request about these backups, and returns the reply without its WAIT lines.
+fn ask_about(connection: Str, word: Str, ids: [Int]) -> Text {
+  var reply = send(connection, with_ids(word, ids))
+  while reply.ends_with("WAIT\n") { reply = send(connection, "") }
+  reply.replace("WAIT\n", "")
+}
+
+// Makes Ann's snapshots 1 to 3 and Bo's 4. The sizes show which pieces a total counted.
+fn back_up_overlapping() {
+  _ = back_up("first", "ann", ["a", "bb", "a", "dddddddd"], unknown: ["a", "bb", "dddddddd"])
+  _ = back_up("second", "ann", ["bb", "cccc", "bb"], unknown: ["cccc"])
+  _ = back_up("ann", "ann", ["cccc", "dddddddd"], unknown: [])
+  _ = back_up("bo", "bo", ["dddddddd"], unknown: [])
+}
+
+test "CLEAR frees what its backups share only with each other, and counts it once" {
+  with_server(() => {
+    back_up_overlapping()
+    expect list("ann") == (15, ["1 snapshot 12 1", "2 snapshot 8 0", "3 snapshot 12 0"])
+    expect send("ann", "CLEAR 3\n2\n1\n2\n") == "WAIT\nOK 3\n"
+    expect list("ann") == (12, ["3 snapshot 12 4"])
+    expect_restore("ann", 3, ["cccc", "dddddddd"])
+  })
+}
+
+test "CLEAR deletes nothing if an id is absent or malformed, or never arrives" {
+  with_server(() => {
+    back_up_overlapping()
+    before = (list("ann"), list("bo"))
+    expect send("ann", with_ids("CLEAR", [9, 1, 4])) == "ABSENT 4\n"
+    expect_refusal("first", "CLEAR 2\n1\n{each("", "0", "x", "2 3")}\n", "bad_request")
+    expect send("second", "CLEAR 2\n1\n2") == ""
+    close("second")
+    expect (list("ann"), list("bo")) == before
+  })
+}
+
+test "CLEAR begins no more deletions once its laptop has hung up" {
+  with_server(() => {
+    back_up_overlapping()
+    _ = sim.pause_at_file_operation(
+      1,
+      10s,
+      () => {
+        _ = write_bytes("first", with_ids("CLEAR", [1, 2, 3]), 0s)
+        wait(20s)
+      },
+      _ => close("first"),
+    )
+    expect list("ann") == (14, ["2 snapshot 8 2", "3 snapshot 12 0"])
+  })
+}
+
+test "deletions that overlap all finish, and each byte is credited to just one" {
+  with_server(() => {
+    back_up_overlapping()
+    requests: List<(Text, List<Int>)> = [("first", [1, 2, 3]), ("second", [3, 2]), ("bo", [4])]
+    replies = simulate(only: [], () => {
+      tasks.map(requests, ((connection, ids)) => ask_about(connection, "CLEAR", ids))
+    })
+
+    // Only a request that came after the other had begun is refused.
+    totals = replies.filter_map(reply => reply.trim_prefix("OK ").trim_end().to_int())
+    expect totals.size == if replies[..2].has("ABSENT 2\n") { 2 } else { 3 }
+    expect (totals.sum(), list("ann"))
+      == if replies[0] == "ABSENT 2\n" { (4, (11, ["1 snapshot 12 11"])) } else { (15, (0, [])) }
+  })
+}
+
+test "whatever fails during CLEAR, each backup is deleted or untouched, and LIST shows which" {
+  with_server(() => {
+    back_up_overlapping()
+    reply = simulate(() => ask_about("ann", "CLEAR", [2, 1]))
+
+    sign_in("later", "ann")
+    after = list("later")
+    outcomes: List<(Int, List<Text>)> = [
+      (12, ["3 snapshot 12 4"]),
+      (14, ["2 snapshot 8 2", "3 snapshot 12 0"]),
+      (15, ["1 snapshot 12 1", "2 snapshot 8 0", "3 snapshot 12 0"]),
+    ]
+    expect outcomes.has(after)
+    if reply.starts_with("OK") { expect (reply, after) == ("OK 3\n", outcomes[0]) }
+    if after.1.size >= 3 { expect_restore("later", 1, ["a", "bb", "a", "dddddddd"]) }
+    if after.1.size >= 2 { expect_restore("later", 2, ["bb", "cccc", "bb"]) }
+    expect_restore("later", 3, ["cccc", "dddddddd"])
   })
 }

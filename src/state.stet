@@ -364,6 +364,11 @@ pub fn State.report(self, owner: Str) -> Report? {
   Report { backups, stored_bytes: @pool.stored_bytes }
 }
 
+// Returns the lowest of these ids that isn't one of the owner's backups, if there is any.
+pub fn State.lowest_missing(self, owner: Str, ids: [BackupId]) -> BackupId? {
+  ids.filter(id => not (@backups.get(id) is some(backup) and backup.owner == owner)).min()
+}
+
 // Deletes a snapshot or an upload, and returns the space that `reclaim_page` will free.
 pub fn State.delete(edit self, owner: Str, id: BackupId) -> Int? {
   claim if (old self).is_owner(owner, id) { succeeds } else { fails Refusal.missing }

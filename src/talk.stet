@@ -10,7 +10,7 @@ import server/saved_state
 import server/store
 import /share/chunk { Chunk, ChunkId }
 import /share/listing { Entry, TreePath }
-import /share/protocol { BackupId, EntryCount, Label, Refusal, Request }
+import /share/protocol { BackupId, EntryCount, IdCount, Label, Refusal, Request }
 import /share/selection { PathCount, Selection }
 import ./browse { Version }
 import ./connected { Connected }
@@ -127,7 +127,7 @@ fn read_text_line(edit connection: Connection, max_size: Size) -> Text {
 }
 
 fn respond(edit connection: Connection, owner: Str, request: Request) {
-  // The state is asked only about the backup that a request names, if any, and in the caller's
+  // The state is asked only about the backups that a request names, if any, and in the caller's
   // name.
   claim before State.begin(_, name, _, _) { name == owner }
   claim before State.page(_, name, id, _) {
@@ -140,7 +140,9 @@ fn respond(edit connection: Connection, owner: Str, request: Request) {
 
   claim before State.snapshots(_, name) { name == owner }
   claim before State.report(_, name) { name == owner }
-  claim before State.delete(_, name, id) { name == owner and request == :delete(id) }
+  claim before State.delete(_, name, id) {
+    name == owner and (request == :delete(id) or (request is :clear(_) and may_clear(owner, id)))
+  }
 
   match request {
     :begin(label) => upload(edit connection, owner, label)
@@ -164,6 +166,7 @@ fn respond(edit connection: Connection, owner: Str, request: Request) {
     }
     :list => connection.send(report_text(report(owner)))
     :delete(id) => connection.send("OK {delete(owner, id)}\n")
+    :clear(count) => clear(edit connection, owner, read_ids(edit connection, count))
     :add(_) | :finish => fail Refusal.bad_request
   }
 }
@@ -173,6 +176,11 @@ spec fn is_about(request: Request, id: BackupId) -> Bool {
     :restore(named) | :pick(named, _) | :files(named, _) => named == id
     else => false
   }
+}
+
+// Whether the laptop named this backup, and all that it named were found to be its own.
+spec fn may_clear(owner: Str, id: BackupId) -> Bool {
+  last read_ids returned ids and ids.has(id) and State.lowest_missing(_, owner, ids) returned none
 }
 
 // ## Uploading
@@ -438,4 +446,53 @@ fn delete(owner: Str, id: BackupId) -> Int {
     if outcome is some(freed) { return freed }
     sweeper.finish_reclaiming()
   }
+}
+
+// ## Deleting several backups
+
+// Returns the ids in order, each once.
+fn read_ids(edit connection: Connection, count: IdCount) -> List<BackupId> {
+  var ids = List<BackupId>()
+  for _ in 0..count {
+    line = read_text_line(edit connection, max_request_size)
+    ids.push_unique(protocol.parse_backup_id(line) else fail Refusal.bad_request)
+  }
+
+  ids.sorted()
+}
+
+// Returns whether the owner has all of these backups. If not, it has sent the whole reply.
+fn confirm_ids(edit connection: Connection, state: State, owner: Str, ids: [BackupId]) -> Bool {
+  id = state.lowest_missing(owner, ids) else return true
+  connection.send("ABSENT {id}\n")
+  false
+}
+
+// Keeps a laptop from giving up on long work, and stops the work if the laptop has hung up.
+fn send_wait(edit connection: Connection) {
+  if connection.wait_for(store.on_sync, 0s, () => false) is :peer_closed {
+    fail listener.EndReason.closed
+  }
+
+  connection.send("WAIT\n")
+  connection.flush()
+}
+
+// Each deletion waits for the one before it to be reclaimed, so a chunk that several of these
+// backups share is counted once, with the last.
+fn clear(edit connection: Connection, owner: Str, ids: [BackupId]) {
+  if not confirm_ids(edit connection, database.state(), owner, ids) { return }
+
+  var freed = 0
+  for at, id in ids {
+    if at > 0 {
+      sweeper.finish_reclaiming()  // This is the slow part, so a hang-up is looked for after it.
+      send_wait(edit connection)
+    }
+
+    // A backup that's missing now has expired or been deleted since it was confirmed.
+    freed += delete(owner, id) catch Refusal.missing { 0 }
+  }
+
+  connection.send("OK {freed}\n")
 }
