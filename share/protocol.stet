@@ -28,6 +28,7 @@ pub type Request =
   | list
   | delete(BackupId)
   | clear(IdCount)
+  | frees(IdCount)
 
 // The server sends one as `ERR name`.
 pub table Refusal | meaning: LogLine {
@@ -61,6 +62,7 @@ pub fn parse_request(line: Str) -> Request? {
     ["LIST"] => :list
     ["DELETE", id] => :delete(try parse_backup_id(id))
     ["CLEAR", count] => :clear(try IdCount.of(try count.to_u64()))
+    ["FREES", count] => :frees(try IdCount.of(try count.to_u64()))
     else => none
   }
 }
@@ -73,5 +75,5 @@ test "a malformed request isn't parsed" {
   expect parse_request(each("ADD", "ADD 0", "ADD 1001", "ADD -1", "FINISH 1")) is none
   expect parse_request(each("RESTORE 0", "RESTORE x", "RESTORE 9223372036854775808")) is none
   expect parse_request("{each("FILES", "PICK")} {each("1", "0 0", "1 1001", "1 -1")}") is none
-  expect parse_request("CLEAR{each("", " 0", " 1001", " 1 2")}") is none
+  expect parse_request("{each("CLEAR", "FREES")}{each("", " 0", " 1001", " 1 2")}") is none
 }

@@ -383,7 +383,7 @@ test "no reply says whether someone else's backup exists, is finished or is bein
     }
 
     expect send("bo", "VERSIONS\ndiary\n") == "OK 0\n"
-    expect send("bo", with_ids("CLEAR", [1, 2])) == "ABSENT 2\n"
+    for word in ["CLEAR", "FREES"] { expect send("bo", with_ids(word, [1, 2])) == "ABSENT 2\n" }
     expect list("bo") == (3, ["1 snapshot 3 3"])
   })
 }
@@ -822,8 +822,8 @@ fn in_use(backups: [ModelBackup]) -> List<Text> {
   all_pieces.filter(piece => backups.any(backup => backup.uses(piece)))
 }
 
-fn freed_by(backups: [ModelBackup], id: Int) -> Int {
-  others = backups.filter(backup => backup.id != id)
+fn freed_by(backups: [ModelBackup], ids: [Int]) -> Int {
+  others = backups.filter(backup => not ids.has(backup.id))
   in_use(backups).join("").size - in_use(others).join("").size
 }
 
@@ -854,7 +854,7 @@ fn expect_backups(owner: Str, backups: [ModelBackup]) {
   for backup in backups.filter(backup => backup.owner == owner) {
     kind = if backup.stage is :finished { "snapshot" } else { "upload" }
     size = backup.files.sum(file => file.join("").size)
-    rows.push("{backup.id} {kind} {size} {freed_by(backups, backup.id)}")
+    rows.push("{backup.id} {kind} {size} {freed_by(backups, [backup.id])}")
     if backup.stage is :finished {
       files =
         List.filled_by(backup.files.size, at => restored_file("{at}", as_strs(backup.files[at])))
@@ -895,7 +895,7 @@ test "two laptops' replies agree with a model, through deletions, expiries and p
         next_id += 1
       } else if choice < 6 {
         ModelBackup { id, owner, .. } = backups[index]
-        expect send(owner, "DELETE {id}\n") == "OK {freed_by(backups, id)}\n"
+        expect send(owner, "DELETE {id}\n") == "OK {freed_by(backups, [id])}\n"
         _ = backups.remove(index)
       } else if choice < 8 and backups[index].stage is :open {
         close("upload {backups[index].id}")
@@ -2078,5 +2078,97 @@ test "whatever fails during CLEAR, each backup is deleted or untouched, and LIST
     if after.1.size >= 3 { expect_restore("later", 1, ["a", "bb", "a", "dddddddd"]) }
     if after.1.size >= 2 { expect_restore("later", 2, ["bb", "cccc", "bb"]) }
     expect_restore("later", 3, ["cccc", "dddddddd"])
+  })
+}
+
+test "FREES and CLEAR agree with a model, whichever backups are named" {
+  with_server(() => {
+    owners = ["ann", "bo"]
+    for owner in owners { sign_in(owner, owner) }
+
+    var rng = random.new(each(0..3)), backups = List<ModelBackup>(), next_id = 1
+    for _ in 0..12 {
+      while backups.size < 4 {
+        owner = if rng.below(4) == 0 { "bo" } else { "ann" }
+        backups.push(ModelBackup { id: begin("upload {next_id}", owner), owner })
+        next_id += 1
+        for _ in 0..=rng.below(5) {
+          stored = in_use(backups)
+          edit backup = backups[backups.size - 1]
+          if backup.stage is :open { continue_upload(edit backup, stored, edit rng) }
+        }
+      }
+
+      asker = copy backups[rng.below(4)].owner
+      own_ids = backups.filter(backup => backup.owner == asker).map(backup => backup.id)
+      ids = List.filled_by(1 + rng.below(5), _ => {
+        if rng.below(10) == 0 { 1 + rng.below(next_id) } else { own_ids[rng.below(own_ids.size)] }
+      })
+
+      var expected = "OK {freed_by(backups, ids)}\n"
+      if ids.sorted().first_where(id => not own_ids.has(id)) is some(absent) {
+        expected = "ABSENT {absent}\n"
+      } else {
+        backups.retain(backup => not ids.has(backup.id))
+      }
+
+      for word in ["FREES", "CLEAR"] { expect ask_about(asker, word, ids) == expected }
+      for owner in owners { expect_backups(owner, backups) }
+    }
+  })
+}
+
+test "FREES is exact before an earlier deletion is reclaimed, and writes nothing" {
+  with_server(() => {
+    back_up_overlapping()
+    expect send("bo", "DELETE 4\n") == "OK 0\n"
+    files = main_host().edit_disk(disk => disk.files)
+    requests = with_ids("FREES", [1]) + with_ids("FREES", [1, 3]) + with_ids("FREES", [3, 2, 1, 3])
+    expect send("ann", requests) == "OK 1\nOK 9\nOK 15\n"
+    expect main_host().edit_disk(disk => disk.files) == files
+  })
+}
+
+// Makes Ann's snapshots 1 and 2, which share 10,000 bytes in more chunks than a dry run reads at
+// once, and leaves them to be read from the disk.
+fn back_up_twins() -> List<Text> {
+  pieces = List.filled_by(250, seed => noise(seed, 40))
+  _ = back_up("first", "ann", as_strs(pieces), unknown: as_strs(pieces))
+  _ = back_up("second", "ann", as_strs(pieces), unknown: [])
+  move_rows_to_files()
+  pieces
+}
+
+test "a slow FREES says WAIT, lets others go on, and gives the total as of when it was asked" {
+  with_server(() => {
+    pieces = back_up_twins()
+    sign_in("asker", "ann")
+    (reply, others) = sim.pause_at_file_operation(
+      1,
+      20s,
+      () => send("asker", with_ids("FREES", [1, 2])),
+      _ => {
+        wait(2s)
+        back_up("bo", "bo", as_strs(pieces), unknown: [])
+      },
+    )
+    expect (reply + send("asker", ""), others) == ("WAIT\nOK 10000\n", 3)
+    expect ask_about("asker", "FREES", [1, 2]) == "OK 0\n"
+  })
+}
+
+test "wherever the store is damaged, FREES gets its right answer or ERR damaged" {
+  with_server(() => {
+    _ = back_up_twins()
+    [(path, bytes)] = table_files() else panic("so few rows fit in one file")
+    var refusals = 0
+    for part in 1..16 {
+      flip_bit(path, bytes.size * part / 16)
+      if is_refused_as_damaged(with_ids("FREES", [1, 2]), ["OK 10000\n"]) { refusals += 1 }
+      flip_bit(path, bytes.size * part / 16)
+      start([])
+    }
+
+    expect refusals > 0
   })
 }

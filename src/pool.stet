@@ -126,6 +126,22 @@ pub fn Pool.bytes_of(self, chunk: ChunkId) -> List<u8>? {
 // The bytes that would be freed if this backup released all of its chunks.
 pub fn Pool.own_bytes(self, backup: BackupId) -> Int { @own_totals.get(backup) else 0 }
 
+// Returns the next few stored chunks, in the order of their names.
+pub fn Pool.chunks_after(self, previous: ChunkId?, count: Size) -> List<ChunkId> {
+  @usage.all().after(previous).limit(count).keys()
+}
+
+// Whether one of the `named` backups holds the chunk, and any other holder is already `deleted`.
+pub fn Pool.is_freed_by(self, chunk: ChunkId, named: Set<BackupId>, deleted: [BackupId]) -> Bool {
+  var is_named = false
+  for row in @holds.all().under(chunk) {
+    (_, holder) = row.key()
+    if named.has(holder) { is_named = true } else if not deleted.has(holder) { return false }
+  }
+
+  is_named
+}
+
 // ## Holding and releasing
 
 // Has the backup hold a chunk, and returns false if the chunk isn't stored. A backup holds a chunk

@@ -369,6 +369,22 @@ pub fn State.lowest_missing(self, owner: Str, ids: [BackupId]) -> BackupId? {
   ids.filter(id => not (@backups.get(id) is some(backup) and backup.owner == owner)).min()
 }
 
+// Returns the space that deleting just this backup would free, unless that isn't known yet.
+pub fn State.own_bytes(self, id: BackupId) -> Int? {
+  if @is_reclaiming() { none } else { @pool.own_bytes(id) }
+}
+
+pub fn State.chunks_after(self, previous: ChunkId?, count: Size) -> List<ChunkId> {
+  @pool.chunks_after(previous, count)
+}
+
+// Returns those of the chunks that these backups use and no other does. It's exact even while a
+// deleted backup still holds some.
+pub fn State.used_only_by(self, ids: Set<BackupId>, chunks: [ChunkId]) -> List<ChunkId> {
+  deleted = @deleted.all().keys()
+  chunks.filter(name => @pool.is_freed_by(name, ids, deleted))
+}
+
 // Deletes a snapshot or an upload, and returns the space that `reclaim_page` will free.
 pub fn State.delete(edit self, owner: Str, id: BackupId) -> Int? {
   claim if (old self).is_owner(owner, id) { succeeds } else { fails Refusal.missing }

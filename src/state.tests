@@ -189,9 +189,9 @@ fn stored_bytes(backups: [ModelBackup]) -> Int {
   all_pieces.filter(piece => backups.any(backup => backup.uses(piece))).sum(piece => piece.size)
 }
 
-// The space that deleting a backup frees is what's stored with it, less what's stored without it.
-fn freed_by(backups: [ModelBackup], id: BackupId) -> Int {
-  stored_bytes(backups) - stored_bytes(backups.filter(backup => backup.id != id))
+// The space that deleting backups frees is what's stored with them, less what's stored without.
+fn freed_by(backups: [ModelBackup], ids: [BackupId]) -> Int {
+  stored_bytes(backups) - stored_bytes(backups.filter(backup => not ids.has(backup.id)))
 }
 
 fn restored_pieces(state: State, id: BackupId) -> List<Text> {
@@ -238,7 +238,7 @@ test "uploads, deletions and reclaiming agree with a model, however they're inte
         backups.push(ModelBackup { id: state.begin("ann", "home", now) })
       } else if Sim.below(6) == 0 {
         if state.delete("ann", backups[index].id) is some(freed) {
-          expect freed == freed_by(backups, backups[index].id)
+          expect freed == freed_by(backups, [backups[index].id])
           _ = backups.remove(index)
         }
       } else if not backups[index].is_finished {
@@ -249,10 +249,14 @@ test "uploads, deletions and reclaiming agree with a model, however they're inte
         if backup.is_finished { expect restored_pieces(state, backup.id) == backup.listing }
       }
 
+      ids = backups.map(backup => backup.id).filter(_ => Sim.below(2) == 0)
+      expect state.used_only_by(Set.of(ids), state.chunks_after(none, 9)).sum(name => name.size)
+        == freed_by(backups, ids)
+
       if state.report("ann") is some(report) {
         expect report.stored_bytes == stored_bytes(backups)
         expect report.backups.map(listed => (listed.id, listed.own_bytes))
-          == backups.map(backup => (backup.id, freed_by(backups, backup.id)))
+          == backups.map(backup => (backup.id, freed_by(backups, [backup.id])))
       }
     }
   })

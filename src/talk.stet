@@ -24,6 +24,11 @@ const batch_size = 4 << 20
 
 const send_size = 64 << 10  // A restore sends about this many bytes at a time, or a larger chunk.
 
+// A dry run looks at this many chunks before it lets other laptops be served.
+const chunks_per_turn = 100
+
+const wait_period = 1s  // how often a dry run says that it's still at work
+
 // How long a restore waits for its laptop. The sockets hold megabytes, which may be tens of
 // thousands of files, so a laptop that's busy writing those to a slow disk looks silent for hours.
 const restore_timeout = 24h
@@ -167,6 +172,7 @@ fn respond(edit connection: Connection, owner: Str, request: Request) {
     :list => connection.send(report_text(report(owner)))
     :delete(id) => connection.send("OK {delete(owner, id)}\n")
     :clear(count) => clear(edit connection, owner, read_ids(edit connection, count))
+    :frees(count) => dry_run(edit connection, owner, read_ids(edit connection, count))
     :add(_) | :finish => fail Refusal.bad_request
   }
 }
@@ -495,4 +501,39 @@ fn clear(edit connection: Connection, owner: Str, ids: [BackupId]) {
   }
 
   connection.send("OK {freed}\n")
+}
+
+fn dry_run(edit connection: Connection, owner: Str, ids: [BackupId]) {
+  asked = database.state()  // Every read is of this one version, so that the total adds up.
+  if not confirm_ids(edit connection, asked, owner, ids) { return }
+
+  freed = if ids is [id] and asked.own_bytes(id) is some(own_bytes) {
+    own_bytes
+  } else {
+    bytes_used_only_by(edit connection, asked, Set.of(ids))
+  }
+
+  connection.send("OK {freed}\n")
+}
+
+// The backups' own bytes leave out what they share only with each other, so this looks at who holds
+// each chunk. Unlike their listings, the pool has each chunk once, so none has to be remembered.
+fn bytes_used_only_by(
+  edit connection: Connection,
+  asked: Frozen<State>,
+  ids: Set<BackupId>,
+) -> Int {
+  var total = 0, last_sent = Clock.monotonic()
+  var previous: ChunkId? = none
+  loop {
+    chunks = store.read_state(asked, state => state.chunks_after(previous, chunks_per_turn))
+    previous = chunks.last() else return total
+    total += store.read_state(asked, state => state.used_only_by(ids, chunks)).sum(it => it.size)
+
+    browse.take_turns()
+    if Clock.monotonic() - last_sent >= wait_period {
+      send_wait(edit connection)
+      last_sent = Clock.monotonic()
+    }
+  }
 }
