@@ -2172,3 +2172,157 @@ test "wherever the store is damaged, FREES gets its right answer or ERR damaged"
     expect refusals > 0
   })
 }
+
+// ## The client's delete
+
+// Makes Ann's snapshots 1, 2, 3 and 5, Bo's snapshot 4, and Ann's unfinished upload 6.
+fn back_up_a_month() {
+  for at, (owner, own_size) in [("ann", 100), ("ann", 20), ("ann", 3), ("bo", 4_000), ("ann", 0)] {
+    id = at + 1
+    host(owner).write_file("day{id}/common", noise(0, 1_000))
+    if own_size > 0 { host(owner).write_file("day{id}/own", noise(id, own_size)) }
+    expect run_client(owner, "backup daily day{id}").exit_code == 0
+  }
+
+  unfinished = noise(6, 50)
+  expect begin("upload", "ann") == 6
+  expect send("upload", add_file("own", [unfinished]) + unfinished) == need([unfinished]) + "OK\n"
+  close("upload")
+}
+
+// Returns the ids in Ann's list, and the bytes that it says the server stores.
+fn listed() -> (Text, Text) {
+  result = run_client("ann", "list")
+  rows = result.stdout.lines().map(line => line.words().list())
+  (rows[1..rows.size - 1].map(row => row[0]).join(" "), rows[rows.size - 1][3])
+}
+
+fn expect_day_restores(owner: Str, id: Int) {
+  expect run_client(owner, "restore {id} --into copy{id}") == CommandResult {}
+  for name in ["common", "own"] {
+    expect host(owner).read_file("copy{id}/{name}") == host(owner).read_file("day{id}/{name}")
+  }
+}
+
+test "a dry run prints the total, and deletes nothing" {
+  with_server(() => {
+    back_up_a_month()
+    before = run_client("ann", "list")
+    for (ids, total) in [("1 2", 120), ("3 3", 3), ("5", 0), ("6 5 3 2 1", 173)] {
+      expect run_client("ann", "delete --dry-run {ids}") == printed(["would free {total} bytes"])
+    }
+
+    expect run_client("ann", "list") == before
+    for id in 1..=2 { expect_day_restores("ann", id) }
+  })
+}
+
+test "delete prints one line for several backups, which stay deleted" {
+  with_server(() => {
+    back_up_a_month()
+    expect run_client("ann", "delete 2 1 2") == printed(["freed 120 bytes"])
+    expect listed() == ("3 5 6", "5053")
+
+    power_loss()
+    start([])
+    expect listed() == ("3 5 6", "5053")
+    expect_day_restores("ann", 3)
+    expect_day_restores("bo", 4)
+  })
+}
+
+test "delete takes an upload along with a snapshot" {
+  with_server(() => {
+    back_up_a_month()
+    expect run_client("ann", "delete 6 3") == printed(["freed 53 bytes"])
+    expect run_client("ann", "delete 1") == printed(["freed 100 bytes"])
+    expect listed() == ("2 5", "5020")
+  })
+}
+
+test "a file that only the named backups share is in their total, though in nobody's FREES" {
+  with_server(() => {
+    back_up_a_month()
+    expect run_client("bo", "delete 4") == printed(["freed 4000 bytes"])
+    expect run_client("ann", "delete 1 2 3 5 --dry-run") == printed(["would free 1123 bytes"])
+    expect run_client("ann", "delete 1 2 3 5") == printed(["freed 1123 bytes"])
+    expect listed() == ("6", "50")
+  })
+}
+
+test "one id that isn't mine stops a whole delete, and the lowest of several is named" {
+  with_server(() => {
+    back_up_a_month()
+    before = (run_client("ann", "list"), run_client("bo", "list"))
+    for (owner, ids, first_line) in [
+      ("ann", "9 1 4", "client: you have no backup 4\n"),
+      ("ann", "1 9", "client: you have no backup 9\n"),
+      ("bo", "4 2", "client: you have no backup 2\n"),
+      ("ann", "9", ""),
+      ("ann", "4", ""),
+      ("ann", "4 4", ""),
+    ] {
+      for command in ["delete", "delete --dry-run"] {
+        expect run_client(owner, "{command} {ids}")
+          == CommandResult { exit_code: 1, stderr: "{first_line}error: there's no such backup\n" }
+      }
+    }
+
+    expect (run_client("ann", "list"), run_client("bo", "list")) == before
+  })
+}
+
+fn ids_from(first: Int, count: Size) -> Text {
+  List.filled_by(count, at => "{first + at}").join(" ")
+}
+
+test "no id, a malformed one or too many is a usage error" {
+  with_server(() => {
+    back_up_a_month()
+    for ids in ["", "1 0", "1 x", "1 -2", "1 9223372036854775808", ids_from(1, 1_001)] {
+      for command in ["delete", "delete --dry-run"] {
+        expect run_client("ann", "{command} {ids}").exit_code == 2
+      }
+    }
+
+    expect listed() == ("1 2 3 5 6", "5173")
+  })
+}
+
+test "delete takes 1,000 different ids, however often they're repeated" {
+  set_time_limit(120s)
+  with_server(() => {
+    back_up_a_month()
+    sign_in("ann", "ann")
+    for id in 7..=1_006 {
+      own = id.zero_pad(10)
+      expect send("ann", "BEGIN daily\n{add_file("a", [noise(0, 1_000), own])}{own}FINISH\n")
+        == "OK {id}\n{need([own])}OK\nOK\n"
+    }
+
+    ids = ids_from(7, 1_000)
+    expect run_client("ann", "delete --dry-run {ids} 7") == printed(["would free 10000 bytes"])
+    expect run_client("ann", "delete {ids}") == printed(["freed 10000 bytes"])
+    expect listed() == ("1 2 3 5 6", "5173")
+  })
+}
+
+test "delete waits for as long as the server says WAIT, and prints no total if it's cut short" {
+  with_server(() => {
+    listen_at("impostor", 9000)
+    command = "BACKUP_TOKEN=x --server server:9000 delete 1 2"
+    client_process = host("ann").start_command(command, program: "client")
+    expect send("impostor", "") == "LOGIN x\n"
+    expect send("impostor", "OK\n") == "CLEAR 2\n1\n2\n"
+    for _ in 0..3 {
+      wait(50m)
+      _ = send("impostor", "WAIT\n")
+    }
+
+    (last_line, outcome) = each(("OK 12\n", (0, "freed 12 bytes\n")), ("OK 1", (1, "")))
+    _ = send("impostor", last_line)
+    close("impostor")
+    expect client_process.wait_for_exit(1m) == outcome.0
+    expect client_process.stdout() == outcome.1
+  })
+}

@@ -1,10 +1,11 @@
 // The program that a laptop runs.
 import cli
+import error
 import io
 import settings
 import unicode
 import /share/listing { TreePath }
-import /share/protocol { BackupId, Label }
+import /share/protocol { BackupId, Label, Refusal }
 import /share/selection { Selection }
 import ./backup
 import ./browse
@@ -29,13 +30,20 @@ fn selection_of(only: [PathArgument], except: [PathArgument]) -> Selection? {
   Selection.of(distinct(only), distinct(except))
 }
 
+type BackupIds = List<BackupId>
+  where 1 <= Set.of(it).size <= protocol.max_ids, "must be 1 to 1,000 different ids"
+
+data DeleteOptions {
+  dry_run: Bool,  // delete nothing, and show the space that would be freed
+}
+
 type Command =
   | backup(label: Label, folder: cli.File)  // make a snapshot of a folder
   | list  // show the backups, and the space that deleting each would free
   | files(id: BackupId, path: PathArgument?)  // show what a snapshot holds, or what a path covers
   | versions(path: PathArgument)  // show the snapshots that have a file, and where it differs
   | restore(id: BackupId, RestoreOptions)  // restore a snapshot into a new folder
-  | delete(id: BackupId)  // delete a snapshot or an upload
+  | delete(id: BackupIds, DeleteOptions)  // delete snapshots or uploads
 
 // Keeps snapshots on a backup server. It signs in with the token in BACKUP_TOKEN.
 data Options {
@@ -68,9 +76,31 @@ fn list(edit server: Session) {
   Console.print("the server stores {session.parse_number(stored_bytes)} bytes for all laptops")
 }
 
-fn delete(edit server: Session, id: BackupId) {
-  server.send("DELETE {id}\n")
-  Console.print("freed {server.read_number("OK")} bytes")
+fn delete(edit server: Session, ids: [BackupId], is_dry_run: Bool) {
+  id_lines = "{ids.size}\n" + ids.map(id => "{id}\n").join("")
+  if is_dry_run {
+    server.send("FREES {id_lines}")
+    Console.print("would free {read_total(edit server, ids)} bytes")
+  } else {
+    server.send(if ids is [id] { "DELETE {id}\n" } else { "CLEAR {id_lines}" })
+    Console.print("freed {read_total(edit server, ids)} bytes")
+  }
+}
+
+fn read_total(edit server: Session, ids: [BackupId]) -> Size {
+  loop {
+    line = server.read_line()
+    match line.split(' ').list() {
+      ["WAIT"] => {}
+      ["OK", total] => return session.parse_number(total)
+      ["ABSENT", word] => {
+        id = protocol.parse_backup_id(word) else fail bad_reply()
+        if ids.size > 1 { io.print_error("client: you have no backup {id}") }
+        fail error.other(Refusal.missing.meaning)
+      }
+      else => fail bad_reply()
+    }
+  }
 }
 
 fn run(options: Options, token: settings.Secret) -> u8 {
@@ -85,7 +115,7 @@ fn run(options: Options, token: settings.Secret) -> u8 {
       chosen = selection_of(given.only, given.except) else panic("the options were checked")
       restore.run(edit server, id, chosen, given.into.path())
     }
-    :delete(id) => delete(edit server, id)
+    :delete(ids, given) => delete(edit server, Set.of(ids).keys(), given.dry_run)
   }
 
   0
