@@ -10,6 +10,7 @@ from concurrent.futures import ThreadPoolExecutor
 PAGE_ENTRIES = 1000
 CHUNK_SIZE = 256 << 10
 PATH_SIZE = 4096
+IDS = 1000
 TOKEN = "0123456789abcdef"
 PORT = int(os.environ["PORT"])
 FILLER = os.urandom(CHUNK_SIZE - 8)
@@ -27,6 +28,12 @@ class Laptop:
     def ask(self, *lines):
         self.stream.write("".join(f"{line}\n" for line in lines).encode())
         return self.read_line()
+
+    def ask_about(self, word, backups):
+        line = self.ask(f"{word} {len(backups)}", *backups)
+        while line == "WAIT":
+            line = self.read_line()
+        return line
 
     def back_up(self, page, numbers):
         """`numbers` has the number of the chunk that each CHUNK line names."""
@@ -85,6 +92,17 @@ def long_paths():
     return backup
 
 
+def most_ids(pool):
+    """Each backup shares a chunk with the one before it, and another with the one after."""
+    backups = list(pool.map(lambda first: large_chunks(first, 2), range(IDS)))
+    laptop = Laptop()
+    for word in ["FREES", "CLEAR"]:
+        meanwhile = pool.submit(large_chunks, 2 * IDS, 10)
+        assert laptop.ask_about(word, backups) == f"OK {(IDS + 1) * CHUNK_SIZE}"
+        assert laptop.ask(f"DELETE {meanwhile.result()}") == f"OK {10 * CHUNK_SIZE}"
+    assert laptop.ask("LIST") == "OK 0 0"
+
+
 server = subprocess.Popen(
     [os.environ["PROGRAM"], "--listen", f"127.0.0.1:{PORT}", "--data", "data"],
     env={**os.environ, "TOKENS": f"ann:{TOKEN}", "STET_MEMORY": str(512 << 20)},
@@ -104,7 +122,9 @@ try:
 
         # Chunks 0 to 1149 were stored, and just one deletion is credited with each.
         assert sum(int(reply.removeprefix("OK ")) for reply in freed) == 1150 * CHUNK_SIZE
-    assert Laptop().ask("LIST") == "OK 0 0"
+        assert Laptop().ask("LIST") == "OK 0 0"
+
+        most_ids(pool)
 finally:
     server.kill()
     server.wait()

@@ -74,5 +74,12 @@ grep -qx "client: left out \"odd/link\": it's a link" warnings || fail "a link w
 client restore 3 --into restored-odd
 [ "$(ls restored-odd)" = file ] || fail "odd files were restored"
 
+# Snapshots 2 and 4 share all that they have, so neither frees anything by itself.
+client backup wednesday home
+before=$(stored_bytes)
+[ "$(client delete --dry-run 4 2 3)" = "would free $before bytes" ] || fail "a dry run is wrong"
+[ "$(client delete 4 2 3)" = "freed $before bytes" ] || fail "the deletions didn't free $before bytes"
+[ "$(stored_bytes)" = 0 ] || fail "the deletions left some bytes"
+
 kill "$server"
 wait "$server" || fail "the server didn't exit cleanly on SIGTERM"
