@@ -133,9 +133,26 @@ pub fn Pool.chunks_after(self, previous: ChunkId?, count: Size) -> List<ChunkId>
 
 // Whether one of the `named` backups holds the chunk, and any other holder is already `deleted`.
 pub fn Pool.is_freed_by(self, chunk: ChunkId, named: Set<BackupId>, deleted: [BackupId]) -> Bool {
+  claim result
+    == (any holder: BackupId { @is_held(chunk, holder) and named.has(holder) }
+      and every holder: BackupId {
+        if @is_held(chunk, holder) { named.has(holder) or deleted.has(holder) }
+      })
+
   var is_named = false
   for row in @holds.all().under(chunk) {
-    (_, holder) = row.key()
+    invariant if is_named {
+      any seen: BackupId { @is_held(chunk, seen) and named.has(seen) }
+    }
+
+    invariant every seen: BackupId {
+      if @is_held(chunk, seen) and not _rest.rows_left().has((chunk, seen)) {
+        if named.has(seen) { is_named } else { deleted.has(seen) }
+      }
+    }
+
+    (held, holder) = row.key()
+    if held != chunk { panic("a walk stays under its prefix") }
     if named.has(holder) { is_named = true } else if not deleted.has(holder) { return false }
   }
 

@@ -366,11 +366,20 @@ pub fn State.report(self, owner: Str) -> Report? {
 
 // Returns the lowest of these ids that isn't one of the owner's backups, if there is any.
 pub fn State.lowest_missing(self, owner: Str, ids: [BackupId]) -> BackupId? {
+  claim (result is none) == every id in ids { @is_owner(owner, id) }
+  claim if result is some(lowest) {
+    ids.has(lowest)
+      and not @is_owner(owner, lowest)
+      and every id in ids { id >= lowest or @is_owner(owner, id) }
+  }
+
   ids.filter(id => not (@backups.get(id) is some(backup) and backup.owner == owner)).min()
 }
 
 // Returns the space that deleting just this backup would free, unless that isn't known yet.
 pub fn State.own_bytes(self, id: BackupId) -> Int? {
+  claim if result is some(bytes) { not @is_reclaiming() and bytes == @pool.own_bytes(id) }
+
   if @is_reclaiming() { none } else { @pool.own_bytes(id) }
 }
 
@@ -381,6 +390,12 @@ pub fn State.chunks_after(self, previous: ChunkId?, count: Size) -> List<ChunkId
 // Returns those of the chunks that these backups use and no other does. It's exact even while a
 // deleted backup still holds some.
 pub fn State.used_only_by(self, ids: Set<BackupId>, chunks: [ChunkId]) -> List<ChunkId> {
+  claim if @is_valid() and every id in ids { @backups.row(id) is not none } {
+    every name: ChunkId {
+      result.has(name) == (chunks.has(name) and @is_used_only_by(ids, name))
+    }
+  }
+
   deleted = @deleted.all().keys()
   chunks.filter(name => @pool.is_freed_by(name, ids, deleted))
 }

@@ -37,6 +37,17 @@ spec fn State.owes(self, id: BackupId, chunk: ChunkId) -> Bool {
   @upload(id) is some(upload) and upload.wanted.has(chunk)
 }
 
+spec fn State.relies_on(self, id: BackupId, chunk: ChunkId) -> Bool {
+  @backups.row(id) is not none and @lists(id, chunk) and not @owes(id, chunk)
+}
+
+spec fn State.is_used_only_by(self, ids: Set<BackupId>, chunk: ChunkId) -> Bool {
+  is_used = any id: BackupId { @relies_on(id, chunk) }
+  is_used and every id: BackupId {
+    if @relies_on(id, chunk) { ids.has(id) }
+  }
+}
+
 spec fn State.has_valid_ids(self) -> Bool {
   every id: BackupId {
     (@backups.row(id) is none or @deleted.row(id) is none)

@@ -145,9 +145,14 @@ fn respond(edit connection: Connection, owner: Str, request: Request) {
 
   claim before State.snapshots(_, name) { name == owner }
   claim before State.report(_, name) { name == owner }
-  claim before State.delete(_, name, id) {
+  claim before State.lowest_missing(_, name, _) { name == owner }
+  claim never uses State.delete except [delete]
+  claim before delete(name, id) {
     name == owner and (request == :delete(id) or (request is :clear(_) and may_clear(owner, id)))
   }
+
+  // A dry run changes nothing.
+  claim if request is :frees(_) { saved_state.Database.change never called }
 
   match request {
     :begin(label) => upload(edit connection, owner, label)
@@ -443,6 +448,8 @@ fn report_text(found: Report) -> Text {
 
 // Returns the bytes that only this backup used.
 fn delete(owner: Str, id: BackupId) -> Int {
+  claim before State.delete(_, name, backup) { name == owner and backup == id }
+
   loop {
     outcome = change((state, tx) => {
       tx.allow_when_full()

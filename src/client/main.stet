@@ -77,6 +77,10 @@ fn list(edit server: Session) {
 }
 
 fn delete(edit server: Session, ids: [BackupId], is_dry_run: Bool) {
+  claim before Session.send(_, request) {
+    if is_dry_run { request.starts_with("FREES ") }
+  }
+
   id_lines = "{ids.size}\n" + ids.map(id => "{id}\n").join("")
   if is_dry_run {
     server.send("FREES {id_lines}")
