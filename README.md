@@ -34,6 +34,16 @@ A PATH is relative to the backed-up folder, and covers that entry and everything
 
 If the snapshot lacks a PATH, `files` or `restore` says so and exits with 1, and nothing is created.
 
+## Clearing out several backups
+    out/client --server 127.0.0.1:7070 delete --dry-run 1 2 3
+    out/client --server 127.0.0.1:7070 delete 1 2 3
+
+`delete` takes 1 to 1,000 different ids of snapshots or uploads, and prints `freed N bytes` for them all. With `--dry-run` it changes nothing, and prints `would free N bytes`. **That can be more than their FREES add up to,** since a chunk that they share only with each other is in nobody's FREES, and goes once they all do.
+
+If any id isn't one of your backups, it deletes nothing and exits with 1. If you gave several, it names the lowest such id. No id, a malformed one or too many is a usage error, with exit 2.
+
+The backups are deleted one at a time, oldest first, while other laptops' backups and restores go on. If the server fails or you stop the client, each is either deleted or untouched. `list` shows which, so run `delete` again with those that are left.
+
 ## If the server's disk goes bad
 Before the server tells a laptop not to send a chunk, it reads that chunk back and checks it. If it's damaged, the backup is refused with `ERR damaged`, and stays listed as an upload. Any other request that meets damaged data gets the same refusal. The client prints "error: the server's stored data is damaged", and exits with 1. A restore that meets a damaged chunk first prints `client: PATH is damaged on the server`, so run it again with `--except PATH` to get the rest.
 
@@ -58,7 +68,8 @@ When the refusal appears, act soon. Backups and restores that meet no damage go 
 - A snapshot stays until its owner deletes it.
 - A restore is all or nothing, so names that differ only in case need a disk that tells them apart, or a restore each.
 - `versions` reads the file's list of chunks in each snapshot, which takes about 2 seconds for each TB that its rows add up to. So a year of a file over 15 GB takes more than 10 seconds, as can a path that would come just after it and isn't there.
-- The client makes every restore by `PICK`, so upgrade the server before the laptops.
+- A dry run of several ids looks at every chunk on the server, as does one of a single id while a deletion is being reclaimed. That takes 7 to 30 seconds for each million chunks, which is about 50 GB, and longer if hundreds of the named backups share them.
+- The client makes every restore by `PICK`, and uses `CLEAR` and `FREES`, so upgrade the server before the laptops.
 - A file that's merely open for writing gets no warning. Close a database before backing it up.
 - There's no quota of bytes, so one laptop can fill the server's disk.
 
@@ -77,10 +88,14 @@ A request is a line of words. A refusal is `ERR word` (share/protocol.stet expla
 | `VERSIONS`, and a line with a path | `OK n`, and n lines of `id started bytes version label` |
 | `LIST` | `OK n stored-bytes`, and n lines of `id snapshot\|upload started bytes frees label` |
 | `DELETE id` | `OK freed-bytes` |
+| `CLEAR n`, and n lines with an id (1 to 1,000) | Any number of `WAIT` lines, and then `OK freed-bytes`, once they're all deleted |
+| `FREES n`, and n lines with an id | The same, with the bytes that `CLEAR` would free. It changes nothing. |
 
 An entry is `FOLDER mode path`, `FILE mode path` or `CHUNK sha256 size`, and a file's chunks follow it. A mode is octal, a hash is hex, a path is percent-encoded and has at most 4,096 bytes, and a chunk has 1 to 262,144. Entries go depth first, with each folder's names in the order of their bytes.
 
 A choice is a line, `ONLY path` or `EXCEPT path`, that works as the client's option does. An `ONLY` that an `EXCEPT` covers gets `ERR bad_request`. If the snapshot lacks any of the paths, the whole reply is `ABSENT path`, and the connection stays open. Otherwise a reply to `RESTORE`, `PICK` or `FILES` is whole only if it ends with `OK`.
+
+In `CLEAR` and `FREES`, a repeated id counts once. If any isn't yours, the whole reply is `ABSENT id`, for the lowest. Nothing is deleted, and the connection stays open. `WAIT` only says that the server is still at work. It stops that work if you hang up, or close just your sending side. A `CLEAR` that ends with a refusal or no answer may have deleted some of its backups.
 
 ## What's proved
 The proofs take the store's word for what its tables do and for when a change is saved, and the library's for SHA-256. So they don't cover a disk that damages what it has saved. They're about a state that began empty and that only this server has changed, and they don't rule out a panic.
@@ -93,12 +108,16 @@ The proofs take the store's word for what its tables do and for when a change is
 - An upload is asked for exactly those chunks of a page that aren't stored, each once.
 - The space that's promised for deleting a backup is the size of the chunks that it uses and no other backup does. The deletion reports that figure, and its steps free exactly that much. An upload that claims one of those chunks in between keeps it.
 - Deletions are carried out one at a time, and one that's refused or has to wait changes nothing. Once they're done, no chunk is stored that no backup uses.
+- Of the chunks that a dry run looks at, it picks exactly those that the named backups use and no other does, even while a deletion is being reclaimed. That it looks at each chunk once and adds them up is only tested.
+- The ids of a `CLEAR` or a `FREES` pass their check just if each is a backup of that laptop's, and otherwise the check gives the lowest that isn't.
 - A list has each of its owner's backups once, and no others. Its total is the size of all the stored chunks.
 - The snapshots that `versions` is given to search are all of its owner's finished ones, and no others.
 - Reading or deleting someone else's backup gets the same refusal as one that doesn't exist.
 
 **Of a connection:**
-- Each request is made in the name that the library found for its token, and a restore, a `FILES` or a deletion is of the backup that it asked for. So no request is given a page of someone else's listing.
+- Each request is made in the name that the library found for its token, and a restore, a `FILES` or a deletion is of a backup that it asked for. So no request is given a page of someone else's listing.
+- `CLEAR` deletes only ids that were read from its request, and none until all of them have passed that check.
+- `FREES` makes no change to the state.
 - It adds only to the upload that it began, and `FINISH` gets its `OK` only after the store has saved that upload as a snapshot.
 - Before an upload is finished, each chunk that it listed has had bytes checked against its name since that upload began.
 
@@ -110,6 +129,7 @@ The proofs take the store's word for what its tables do and for when a change is
 - If a file stays as it is, and is read with no failure or warning, the chunks that are listed for it add up to the file, in order.
 - If a file stays as it is, but a read of it fails, the chunks that are listed for it add up to its beginning. The warning, and the size that it gives, are only tested.
 - A cut falls within the limits on a chunk's size.
+- The function that carries out `delete` sends no request but `FREES` in a dry run.
 - It exits with 3 only after a backup that ran to its end, and never for a failure.
 
 ## What's checked at run time
@@ -119,6 +139,7 @@ The proofs take the store's word for what its tables do and for when a change is
 ## What's only tested
 - Parsing requests, saving the entries that were sent, and writing the replies, including the whole of a restore's. Those replies are compared with a plain model.
 - That `PICK` and `FILES` send just the entries that pass that test, each with its own chunks or size, and notice a path that's absent.
+- That `CLEAR` deletes every backup that it names, stops if its laptop hangs up, and frees what `FREES` said if nothing came between them.
 - Finding a file in each snapshot and numbering its versions, and printing and reading a PATH.
 - That damage or a deletion never makes a short answer look whole, and that the right file is named as damaged.
 - That confirmed snapshots and deletions survive crashes, power failures and a failing disk.
