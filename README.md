@@ -98,39 +98,39 @@ A choice is a line, `ONLY path` or `EXCEPT path`, that works as the client's opt
 In `CLEAR` and `FREES`, a repeated id counts once. If any isn't yours, the whole reply is `ABSENT id`, for the lowest. Nothing is deleted, and the connection stays open. `WAIT` only says that the server is still at work. It stops that work if you hang up, or close just your sending side. A `CLEAR` that ends with a refusal or no answer may have deleted some of its backups.
 
 ## What's proved
-The proofs take the store's word for what its tables do and for when a change is saved, and the library's for SHA-256. So they don't cover a disk that damages what it has saved. They're about a state that began empty and that only this server has changed, and they don't rule out a panic.
+The proofs take the store's word for what its tables do and for when a change is saved, and the library's for SHA-256. So they don't cover a disk that damages what it has saved. They're about a state that began empty and that only this server has changed, and they don't rule out a panic. Reading your command or request, and writing the answer, are only tested.
 
 **Of the server's state,** after every change that it can make, however uploads and deletions are interleaved:
 - Every chunk that a snapshot or an open upload has listed is stored, apart from those that the upload has been asked for and not yet sent. A stored chunk's bytes match its hash and size.
 - A snapshot goes only when its owner deletes it. So does an open upload, unless it has saved nothing for 24 hours by the server's clock. An expiry also spares the uploads that it's told are still connected, but finding those is only tested. While a backup is there, it loses no page or chunk, and a snapshot doesn't change at all.
-- As long as the store can save it, a laptop that's within its quota can begin an upload. Its pages are accepted if they pass the test of their order, and so are the chunks that it's asked for. It can finish whenever it owes none, and that leaves a snapshot with all of its pages and chunks.
+- As long as the store can save it, a laptop with fewer than 10,000 backups can begin an upload. Each page of its listing (one `ADD`) is accepted if it passes the test of its order, and so are the chunks that it's asked for. It can finish once it has sent those, and that leaves a snapshot with all of its pages and chunks.
 - Reading a snapshot gives the entries that were added, and for each chunk, bytes that match its name.
 - An upload is asked for exactly those chunks of a page that aren't stored, each once.
-- The space that's promised for deleting a backup is the size of the chunks that it uses and no other backup does. The deletion reports that figure, and its steps free exactly that much. An upload that claims one of those chunks in between keeps it.
-- Deletions are carried out one at a time, and one that's refused or has to wait changes nothing. Once they're done, no chunk is stored that no backup uses.
-- Of the chunks that a dry run looks at, it picks exactly those that the named backups use and no other does, even while a deletion is being reclaimed. That it looks at each chunk once and adds them up is only tested.
-- The ids of a `CLEAR` or a `FREES` pass their check just if each is a backup of that laptop's, and otherwise the check gives the lowest that isn't.
+- A backup's FREES is the size of the chunks that it uses and no other backup does. Deleting it reports that figure, and frees exactly that much, less any chunk that an upload takes up before it's reclaimed.
+- Backups are deleted one at a time, and each goes whole or not at all. So a `delete` that fails or is stopped may still have deleted some. Once their space is reclaimed, no chunk is stored that no backup uses.
+- Of the chunks that a dry run looks at, it picks exactly those that the named backups use and no other does, even while a deletion is being reclaimed. The total for several backups is only tested, for a dry run and for a deletion.
+- The check of a laptop's ids passes them if they're all its own backups, and otherwise gives the lowest that isn't.
 - A list has each of its owner's backups once, and no others. Its total is the size of all the stored chunks.
-- The snapshots that `versions` is given to search are all of its owner's finished ones, and no others.
-- Reading or deleting someone else's backup gets the same refusal as one that doesn't exist.
+- `versions` starts from a list of all your finished snapshots, and no others.
+- Restoring, looking into or deleting someone else's backup gets the same refusal as one that doesn't exist.
 
 **Of a connection:**
-- Each request is made in the name that the library found for its token, and a restore, a `FILES` or a deletion is of a backup that it asked for. So no request is given a page of someone else's listing.
-- `CLEAR` deletes only ids that were read from its request, and none until all of them have passed that check.
-- `FREES` makes no change to the state.
-- It adds only to the upload that it began, and `FINISH` gets its `OK` only after the store has saved that upload as a snapshot.
+- Each request acts for the laptop that signed in, and a restore, a `FILES` or a deletion touches only a backup that it names. So nobody is given someone else's listing.
+- `CLEAR` deletes nothing until all of its ids have been found to be that laptop's.
+- A dry run's request, `FREES`, changes nothing. That it refuses someone else's ids is only tested.
+- A connection adds only to the upload that it began, and `FINISH` gets its `OK` only after the store has saved that upload as a snapshot.
 - Before an upload is finished, each chunk that it listed has had bytes checked against its name since that upload began.
 
-**Of the test that chooses entries by their paths:**
+**Of the rule that chooses files and folders by their paths:**
 - It chooses exactly what an `--only` covers, or everything if there's none, less what an `--except` covers, by whole names.
-- For a restore, it passes each chosen path and every path above one, and nothing else.
+- For a restore, it adds the folders above those, and nothing else.
 
 **Of the client:**
 - If a file stays as it is, and is read with no failure or warning, the chunks that are listed for it add up to the file, in order.
 - If a file stays as it is, but a read of it fails, the chunks that are listed for it add up to its beginning. The warning, and the size that it gives, are only tested.
 - A cut falls within the limits on a chunk's size.
-- The function that carries out `delete` sends no request but `FREES` in a dry run.
-- It exits with 3 only after a backup that ran to its end, and never for a failure.
+- A dry run sends no request but `FREES`. That `--dry-run` makes it one, and that `delete` sends just the ids that you typed, are only tested.
+- The client exits with 3 only after a backup that ran to its end, and never for a failure.
 
 ## What's checked at run time
 - The server checks each chunk that arrives, or that it reads back for an upload, against its name. The client checks each one that's restored, and creates the folder only if all of them match.
@@ -138,7 +138,7 @@ The proofs take the store's word for what its tables do and for when a change is
 
 ## What's only tested
 - Parsing requests, saving the entries that were sent, and writing the replies, including the whole of a restore's. Those replies are compared with a plain model.
-- That `PICK` and `FILES` send just the entries that pass that test, each with its own chunks or size, and notice a path that's absent.
+- That `PICK` and `FILES` send just the entries that are chosen, each with its own chunks or size, and notice a path that's absent.
 - That `CLEAR` deletes every backup that it names, stops if its laptop hangs up, and frees what `FREES` said if nothing came between them.
 - Finding a file in each snapshot and numbering its versions, and printing and reading a PATH.
 - That damage or a deletion never makes a short answer look whole, and that the right file is named as damaged.
