@@ -34,3 +34,37 @@ None is counted as a bug. The first is new, and README.md or NOTES.md names the 
 - Each of the store's files halved or removed, which gave either whole answers or a refusal to start, and a second server on the same folder.
 
 I didn't try a full disk, a bad sector, a disk that ignores case, or a user other than root.
+
+## 2027-01-07, a second review, at 38eb0b3
+One more bug was found. The code hasn't changed since the review above, and I didn't retry its findings. Everything here was seen on the released server and client.
+
+### Bug: deleting snapshots doesn't give their space back, so a full server stays full
+**Input.** The server's disk has 16,000 MB. (An MB here is 2^20 bytes. I had no small disk, so a tracer gave the server `ENOSPC`, and the matching free space, at that size of its data folder.)
+1. Back up a new random file of 1,000 MB again and again, until the 16th backup fails with "the server is out of space".
+2. Run `delete 1 2 3`. It prints "freed 3145728000 bytes", and `list`'s total falls by that much.
+3. Leave the server idle for 10 minutes, and then back up a new file of 500 MB.
+
+**The right answer.** The backup finishes, since it needs a sixth of what was freed. SPEC.md has the server reclaim space and report "how much space each deletion would free". NOTES.md's rule 3 says that "deleting it frees" those bytes, and it says that the store's files "shrink a little later". Making room is what `delete` is for.
+
+**What it did.** Step 3 failed with "error: the server is out of space". The data folder had gone only from 15,532 MB to 15,464 MB. I then deleted one more snapshot at a time, and tried again 90 seconds after each. The backup finished only once 7 of the 15 snapshots were gone. So a user who believes the error gives up nearly half of her snapshots to save 500 MB.
+- With a disk of 4,000 MB and snapshots of 250 MB, I deleted 1,000 MB. In 2 tries of 3, the 500 MB backup was refused 10 minutes later, and again after a restart. In the third it finished, but after a restart, a repeat of it with nothing to send was refused.
+- It shows without the tracer too, on a disk with plenty of room. Make 14 snapshots of 250 MB, and run `delete 1 2 3`, which says that it freed 750 MB. `du` of the data folder went from 3,875 MB to 3,846 MB, and was still that after 15 idle minutes. In another run, the space did come back after a restart, and once a large share was deleted.
+
+### Gaps for the owner to decide
+None is counted as a bug, and no document mentions them.
+1. **A folder that's replaced during a backup is saved as a mix of the two, with exit 0.** While a 200 MB `p/a` was being read, I renamed `p` away and put a new `p` in its place, as an updater does. The snapshot had the old `p/a` and the new `p/b`, and lacked the new `p/c`. It's akin to the first review's gap 1.
+2. **Extended attributes and the setuid, setgid and sticky bits are dropped with no warning.** Mode 4755 came back as 755, and `user.tag` was gone. README.md names only times and owners as left out, and says that a restore keeps the modes.
+3. **A restore that's stopped with Ctrl-C leaves its files in a hidden folder, and says nothing.** `--into src/back` left 167 MB in `src/.partial-tree-of-back`, and the next backup of `src` took that in. Restoring to the same name again cleared it away.
+
+### Tried, with no fault found
+- Failed system calls in the client, one at a time: about 270 backups and 130 restores, with errors in listing, opening, reading, writing, syncing and renaming. Exit 0 always meant a whole tree, and no failed restore left a partial one under its name.
+- A failed write or sync in the server, and then a kill and a restart (29 runs, in 17 of which a request failed). Every confirmed snapshot restored, and every confirmed deletion held.
+- On a full disk, `list`, dry runs and `delete` worked, and snapshots restored afterwards.
+- README.md's steps for a damaged file, with one bit flipped. They lost nothing, though the log names the file only a few seconds after the refusal.
+- A client with none of root's capabilities, on 12 awkward modes of files and folders. Also folders 2,047 deep with 256 descriptors, and paths on either side of 4,096 bytes.
+- Every byte in a name, and about 70 names that look like the protocol's words, HTTP, options, or the client's own temporary names and escapes.
+- A folder of 1,100,000 files, a file of over 4 GB, and a backup of the server's own data folder.
+- Clearing out 30 snapshots of 50,000 files (62 s), while another laptop's commands each took under 3 s.
+- 40 backups at once, with the server in 512 MB. It took 16, which all restored, and told the rest that it was busy.
+
+I didn't try a real full disk or bad sector, a disk that ignores case, a slow network, or a user other than root.
