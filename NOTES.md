@@ -1,7 +1,7 @@
 # Notes
 
 ## Open questions
-- **Is a dry run's total the sum of the backups' FREES?** We took it not to be. It's what deleting them all would free, so it also counts the chunks that they share with each other and with no other backup, which are in nobody's FREES. It can be far more than the sum by hand. The ticket's cases fit either reading.
+None.
 
 ## Rules that must always hold
 1. A snapshot that I was told is finished restores byte for byte, even after a crash, unless the server's disk damages it.
@@ -23,6 +23,7 @@
 - Two uploads that list a new chunk at the same time are both asked for it. It's stored once.
 - An open upload counts as a user of the chunks that it has sent or was told not to send, so it can lower what deleting a snapshot frees. It's listed, and can be deleted, like a snapshot.
 - An upload is refused at the first `ADD` that lists a damaged chunk, before any `NEED`. That page still counts in its size, and it holds the page's stored chunks.
+- A dry run's total is what deleting those backups would really free, so it also counts the chunks that they share only with each other.
 - A promise is for the moment that it's made. `DELETE` replies with the figure as of the deletion, and a dry run with the figure as of when it was asked.
 - Several backups are deleted one at a time, and their total adds up each one's figure as of its own deletion. One that expires or is deleted by another command before its turn adds nothing, and isn't an error. An upload that finishes before its turn is still deleted.
 - While a deletion's space is being reclaimed, `list` and `delete` wait, so that their figures are exact. Uploads, restores, `files`, `versions` and dry runs don't.
