@@ -5,8 +5,8 @@ import random
 import sim
 import unix
 import server/scenarios {
-  CommandResult, checkpoint, close, day, host, listen_at, main_host, move_clock, power_loss,
-  read_file, run_command, send_sigterm, set_disk_fault, start, wait, write_bytes,
+  CommandResult, HostProcess, checkpoint, close, day, host, listen_at, main_host, move_clock,
+  power_loss, read_file, run_command, send_sigterm, set_disk_fault, start, wait, write_bytes,
 }
 import /share/chunk { ChunkId }
 import ./client/main as client
@@ -2324,5 +2324,46 @@ test "delete waits for as long as the server says WAIT, and prints no total if i
     close("impostor")
     expect client_process.wait_for_exit(1m) == outcome.0
     expect client_process.stdout() == outcome.1
+  })
+}
+
+// ## A stopped delete
+
+fn start_client(owner: Str, command: Str) -> HostProcess {
+  arguments = "BACKUP_TOKEN={token_of(owner)} --server server:8090 {command}"
+  host(owner).start_command(arguments, program: "client")
+}
+
+// Makes a snapshot of this many pages, each of which takes a change to reclaim.
+fn back_up_long(connection: Str, pages: Size) {
+  back_up_pages(connection, List.filled_by(pages, at => "FILE 644 {at.zero_pad(2)}\n"))
+}
+
+test "a delete that's stopped while it waits for another laptop's deletes nothing" {
+  with_server(() => {
+    sign_in("bo", "bo")
+    for _ in 1..=10 { back_up_long("bo", pages: 2) }
+    for id in 11..=13 {
+      host("ann").write_file("day{id}/own", "{id}")
+      expect run_client("ann", "backup daily day{id}").exit_code == 0
+    }
+
+    (ids, is_stopped) = each(("11 12 13", true), ("11", true), ("11 12 13", false))
+    set_disk_fault(:slow(200ms))
+    long_deletion = start_client("bo", "delete {ids_from(1, 10)}")
+    wait(250ms)
+    deletion = start_client("ann", "delete {ids}")
+    wait(100ms)
+    if is_stopped { deletion.signal(:int) }
+    expect deletion.wait_for_exit(1m) == if is_stopped { 130 } else { 0 }
+    shown = listed()
+    expect shown == if is_stopped { ("11 12 13", "6") } else { ("", "0") }
+
+    expect long_deletion.wait_for_exit(1m) == 0
+    wait(1m)
+    expect listed() == shown
+    if is_stopped {
+      for id in 11..=13 { expect_day_restores("ann", id) }
+    }
   })
 }
