@@ -2367,3 +2367,33 @@ test "a delete that's stopped while it waits for another laptop's deletes nothin
     }
   })
 }
+
+// Sends text, and waits for the whole of a reply however slow the server's disk is.
+fn send_patiently(connection: Str, text: Str) -> Text {
+  write_bytes(connection, text, 2h).bytes().utf8_lossy()
+}
+
+test "whenever a laptop hangs up on a deletion, its next LIST is final" {
+  with_server(() => {
+    for owner in ["ann", "bo"] { sign_in(owner, owner) }
+    for _ in 1..=3 { back_up_long("ann", pages: 1) }
+    back_up_long("bo", pages: 2)
+    sign_in("deleter", "ann")
+
+    request = each("DELETE 1\n", "DELETE 1\nDELETE 2\n", with_ids("CLEAR", [1, 2, 3]))
+    (others_request, syncs) = (each("", "DELETE 4\nLIST\n"), each(0..8))
+    sync_time = each(1s, 2m)
+    set_disk_fault(:slow(sync_time), optional: true)
+    _ = write_bytes("bo", others_request, 0s)
+    _ = write_bytes("deleter", request, 0s)
+    wait(sync_time * syncs * 3 / 4)
+    close("deleter")
+
+    shown = send_patiently("ann", "LIST\n")
+    expect shown.starts_with("OK ")
+    set_disk_fault(:ok)
+    wait(5m)
+    sign_in("later", "ann")
+    expect send("later", "LIST\n") == shown
+  })
+}
