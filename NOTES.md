@@ -17,6 +17,7 @@ None.
 11. Damage or a deletion never makes a short answer look whole, except that `versions` may leave out a snapshot that's deleted meanwhile.
 12. A dry run changes nothing.
 13. `delete` removes only the backups that I named, and none at all if any of them wasn't mine when I asked.
+14. A backup that `list` shows after I've stopped a `delete` is never removed by that command, so long as my hang-up reached the server first.
 
 ## Other rules
 - Space is counted in the chunks' own bytes, without listings or the store's overhead. The store's files shrink a little later, as it merges them, and traces of deleted data can stay in them for 90 days.
@@ -26,7 +27,7 @@ None.
 - A dry run's total is what deleting those backups would really free, so it also counts the chunks that they share only with each other.
 - A promise is for the moment that it's made. `DELETE` replies with the figure as of the deletion, and a dry run with the figure as of when it was asked.
 - Several backups are deleted one at a time, and their total adds up each one's figure as of its own deletion. One that expires or is deleted by another command before its turn adds nothing, and isn't an error. An upload that finishes before its turn is still deleted.
-- While a deletion's space is being reclaimed, `list` and `delete` wait, so that their figures are exact. Uploads, restores, `files`, `versions` and dry runs don't.
+- While a deletion's space is being reclaimed, `list` and `delete` wait, so that their figures are exact. `list` also waits for any deletion that's being saved. Uploads, restores, `files`, `versions` and dry runs don't.
 - If reclaiming a deletion's space fails, the server logs that and tries again every 5 seconds. `list` and `delete` fail for as long as it does, for every laptop, and with `ERR damaged` if it meets damage.
 - Once a damaged file has stopped the store's writes, a request that only waited to write gets `ERR failed`, since the store doesn't say why it can't.
 - Only the connection that began an upload can add to it. Once that has ended, the upload is deleted if it has saved nothing for 24 hours. That's by the server's clock, so after it's set a day ahead, an interrupted backup has to send its chunks again.

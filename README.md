@@ -44,6 +44,8 @@ If any id isn't one of your backups, it deletes nothing and exits with 1. If you
 
 The backups are deleted one at a time, oldest first, while other laptops' backups and restores go on. If the server fails or you stop the client, each is either deleted or untouched. `list` shows which, so run `delete` again with those that are left.
 
+Once you've stopped `delete`, with one id or several, your next `list` is final: that command deletes nothing that it shows. **That needs your hang-up to reach the server.** If the connection dies silently, as when the laptop sleeps or loses its network, the server can't tell, and may go on to delete every backup that you named.
+
 ## If the server's disk goes bad
 Before the server tells a laptop not to send a chunk, it reads that chunk back and checks it. If it's damaged, the backup is refused with `ERR damaged`, and stays listed as an upload. Any other request that meets damaged data gets the same refusal. The client prints "error: the server's stored data is damaged", and exits with 1. A restore that meets a damaged chunk first prints `client: PATH is damaged on the server`, so run it again with `--except PATH` to get the rest.
 
@@ -95,7 +97,7 @@ An entry is `FOLDER mode path`, `FILE mode path` or `CHUNK sha256 size`, and a f
 
 A choice is a line, `ONLY path` or `EXCEPT path`, that works as the client's option does. An `ONLY` that an `EXCEPT` covers gets `ERR bad_request`. If the snapshot lacks any of the paths, the whole reply is `ABSENT path`, and the connection stays open. Otherwise a reply to `RESTORE`, `PICK` or `FILES` is whole only if it ends with `OK`.
 
-In `CLEAR` and `FREES`, a repeated id counts once. If any isn't yours, the whole reply is `ABSENT id`, for the lowest. Nothing is deleted, and the connection stays open. `WAIT` only says that the server is still at work. It stops that work if you hang up, or close just your sending side. A `CLEAR` that ends with a refusal or no answer may have deleted some of its backups.
+In `CLEAR` and `FREES`, a repeated id counts once. If any isn't yours, the whole reply is `ABSENT id`, for the lowest. Nothing is deleted, and the connection stays open. `WAIT` only says that the server is still at work. It stops that work if you hang up, or close just your sending side, and it then begins no `DELETE` either. So keep the connection open until the reply. A `CLEAR` that ends with a refusal or no answer may have deleted some of its backups.
 
 ## What's proved
 The proofs take the store's word for what its tables do and for when a change is saved, and the library's for SHA-256. So they don't cover a disk that damages what it has saved. They're about a state that began empty and that only this server has changed, and they don't rule out a panic. Reading your command or request, and writing the answer, are only tested.
@@ -139,7 +141,8 @@ The proofs take the store's word for what its tables do and for when a change is
 ## What's only tested
 - Parsing requests, saving the entries that were sent, and writing the replies, including the whole of a restore's. Those replies are compared with a plain model.
 - That `PICK` and `FILES` send just the entries that are chosen, each with its own chunks or size, and notice a path that's absent.
-- That `CLEAR` deletes every backup that it names, stops if its laptop hangs up, and frees what `FREES` said if nothing came between them.
+- That `CLEAR` deletes every backup that it names, and frees what `FREES` said if nothing came between them.
+- That a deletion stops if its laptop hangs up, and that the next `list` is final.
 - Finding a file in each snapshot and numbering its versions, and printing and reading a PATH.
 - That damage or a deletion never makes a short answer look whole, and that the right file is named as damaged.
 - That confirmed snapshots and deletions survive crashes, power failures and a failing disk.

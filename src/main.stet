@@ -7,6 +7,7 @@ import server/config
 import server/listener
 import server/saved_state
 import server/saved_state_disk
+import ./deleting
 import ./state { database }
 import ./sweeper
 import ./talk
@@ -45,6 +46,8 @@ fn main() {
   options = cli.read<Options>("server")
   tokens = config.tokens_from_env("TOKENS")
   with saved_state.Store = saved_state_disk.open_in(database, options.data.path(), store_options) {
-    database.upkeep().run(() => serve(options.listen, tokens))
+    with deleting.Turns = deleting.one_at_a_time() {
+      database.upkeep().run(() => serve(options.listen, tokens))
+    }
   }
 }

@@ -2368,11 +2368,6 @@ test "a delete that's stopped while it waits for another laptop's deletes nothin
   })
 }
 
-// Sends text, and waits for the whole of a reply however slow the server's disk is.
-fn send_patiently(connection: Str, text: Str) -> Text {
-  write_bytes(connection, text, 2h).bytes().utf8_lossy()
-}
-
 test "whenever a laptop hangs up on a deletion, its next LIST is final" {
   with_server(() => {
     for owner in ["ann", "bo"] { sign_in(owner, owner) }
@@ -2382,17 +2377,19 @@ test "whenever a laptop hangs up on a deletion, its next LIST is final" {
 
     request = each("DELETE 1\n", "DELETE 1\nDELETE 2\n", with_ids("CLEAR", [1, 2, 3]))
     (others_request, syncs) = (each("", "DELETE 4\nLIST\n"), each(0..8))
-    sync_time = each(1s, 2m)
+    sync_time = each(1s, 90s)  // Any longer, and the wait would outlast an idle connection.
     set_disk_fault(:slow(sync_time), optional: true)
     _ = write_bytes("bo", others_request, 0s)
     _ = write_bytes("deleter", request, 0s)
     wait(sync_time * syncs * 3 / 4)
     close("deleter")
 
-    shown = send_patiently("ann", "LIST\n")
-    expect shown.starts_with("OK ")
+    // The store never catches up while its syncs take minutes, so the disk has to recover.
+    var shown = write_bytes("ann", "LIST\n", 5m).bytes().utf8_lossy()
     set_disk_fault(:ok)
-    wait(5m)
+    wait(3m)
+    shown.add(send("ann", ""))
+    expect shown.starts_with("OK ")
     sign_in("later", "ann")
     expect send("later", "LIST\n") == shown
   })

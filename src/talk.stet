@@ -14,6 +14,7 @@ import /share/protocol { BackupId, EntryCount, IdCount, Label, Refusal, Request 
 import /share/selection { PathCount, Selection }
 import ./browse { Version }
 import ./connected { Connected }
+import ./deleting
 import ./state { change, database, Listed, Report, State }
 import ./sweeper
 
@@ -147,7 +148,7 @@ fn respond(edit connection: Connection, owner: Str, request: Request) {
   claim before State.report(_, name) { name == owner }
   claim before State.lowest_missing(_, name, _) { name == owner }
   claim never uses State.delete except [delete]
-  claim before delete(name, id) {
+  claim before delete(_, name, id) {
     name == owner and (request == :delete(id) or (request is :clear(_) and may_clear(owner, id)))
   }
 
@@ -175,7 +176,10 @@ fn respond(edit connection: Connection, owner: Str, request: Request) {
       connection.send(versions_text(browse.versions(owner, path)))
     }
     :list => connection.send(report_text(report(owner)))
-    :delete(id) => connection.send("OK {delete(owner, id)}\n")
+    :delete(id) => {
+      freed = delete(edit connection, owner, id)
+      connection.send("OK {freed}\n")
+    }
     :clear(count) => clear(edit connection, owner, read_ids(edit connection, count))
     :frees(count) => dry_run(edit connection, owner, read_ids(edit connection, count))
     :add(_) | :finish => fail Refusal.bad_request
@@ -430,6 +434,7 @@ fn read_chunk(owner: Str, id: BackupId, name: ChunkId) -> List<u8> {
 // ## Listing and deleting
 
 fn report(owner: Str) -> Report {
+  deleting.wait_for_earlier_turns()
   loop {
     if database.state().report(owner) is some(found) { return found }
     sweeper.finish_reclaiming()
@@ -447,17 +452,27 @@ fn report_text(found: Report) -> Text {
 }
 
 // Returns the bytes that only this backup used.
-fn delete(owner: Str, id: BackupId) -> Int {
+fn delete(edit connection: Connection, owner: Str, id: BackupId) -> Int {
   claim before State.delete(_, name, backup) { name == owner and backup == id }
 
   loop {
-    outcome = change((state, tx) => {
-      tx.allow_when_full()
-      state.delete(owner, id)
+    connection.flush()  // so that a laptop that isn't reading can't hold on to the turn
+    outcome = deleting.in_turn(() => {
+      stop_if_hung_up(edit connection)
+      change((state, tx) => {
+        tx.allow_when_full()
+        state.delete(owner, id)
+      })
     })
 
     if outcome is some(freed) { return freed }
     sweeper.finish_reclaiming()
+  }
+}
+
+fn stop_if_hung_up(edit connection: Connection) {
+  if connection.wait_for(store.on_sync, 0s, () => false) is :peer_closed {
+    fail listener.EndReason.closed
   }
 }
 
@@ -483,10 +498,7 @@ fn confirm_ids(edit connection: Connection, state: State, owner: Str, ids: [Back
 
 // Keeps a laptop from giving up on long work, and stops the work if the laptop has hung up.
 fn send_wait(edit connection: Connection) {
-  if connection.wait_for(store.on_sync, 0s, () => false) is :peer_closed {
-    fail listener.EndReason.closed
-  }
-
+  stop_if_hung_up(edit connection)
   connection.send("WAIT\n")
   connection.flush()
 }
@@ -499,12 +511,12 @@ fn clear(edit connection: Connection, owner: Str, ids: [BackupId]) {
   var freed = 0
   for at, id in ids {
     if at > 0 {
-      sweeper.finish_reclaiming()  // This is the slow part, so a hang-up is looked for after it.
+      sweeper.finish_reclaiming()
       send_wait(edit connection)
     }
 
     // A backup that's missing now has expired or been deleted since it was confirmed.
-    freed += delete(owner, id) catch Refusal.missing { 0 }
+    freed += delete(edit connection, owner, id) catch Refusal.missing { 0 }
   }
 
   connection.send("OK {freed}\n")
