@@ -2394,3 +2394,72 @@ test "whenever a laptop hangs up on a deletion, its next LIST is final" {
     expect send("later", "LIST\n") == shown
   })
 }
+
+// ## A full disk
+
+const kb = 1 << 10
+
+data NewFile { seed: Int, size: Size }
+
+// Has Ann back up a file, and waits for as long as the client does. Returns the snapshot's id, or
+// none if the server is out of space.
+fn back_up_new(file: NewFile) -> Int? {
+  host("ann").write_file("new/file", noise(file.seed, file.size))
+  backup = start_client("ann", "backup daily new")
+  exit_code = backup.wait_for_exit(2h)
+  if exit_code == 0 {
+    return backup.stdout().trim_prefix("snapshot ").cut(':').0.to_int()
+  }
+
+  expect (exit_code, backup.stderr()) == (1, "error: the server is out of space\n")
+  none
+}
+
+const file_size = 250 * kb
+
+// Backs up new files until one doesn't fit, and adds their snapshots.
+fn fill_disk(edit snapshots: Map<Int, NewFile>, edit rng: random.Rng) {
+  loop {
+    file = NewFile { seed: rng.below(1 << 40), size: file_size }
+    snapshots[back_up_new(file) else return] = file
+  }
+}
+
+fn delete_all(edit snapshots: Map<Int, NewFile>, ids: [Int]) -> Int {
+  freed = ids.sum(id => snapshots[id].size)
+  expect run_client("ann", "delete {ids.map(id => "{id}").join(" ")}")
+    == printed(["freed {freed} bytes"])
+  snapshots.retain((id, _) => not ids.has(id))
+  freed
+}
+
+fn expect_all_restore(snapshots: Map<Int, NewFile>) {
+  for id, file in snapshots {
+    expect run_client("ann", "restore {id} --into copy{id}") == CommandResult {}
+    expect host("ann").read_file("copy{id}/file") == noise(file.seed, file.size)
+  }
+}
+
+test "ten minutes after a deletion, a full server takes a backup of half of what was freed" {
+  set_time_limit(120s)
+  with_server(() => {
+    main_host().edit_disk(disk => disk.free_bytes = 32_000 * kb)
+    var snapshots = Map<Int, NewFile>(), rng = random.new(1)
+    is_killed = each(false, true)
+    for _ in 0..4 {
+      fill_disk(edit snapshots, edit rng)
+      freed = delete_all(edit snapshots, snapshots.keys()[..4])
+      if is_killed {
+        wait(7s)
+        scenarios.kill()
+        start([])
+      }
+
+      wait(10m)
+      file = NewFile { seed: rng.below(1 << 40), size: freed / 2 }
+      snapshots[back_up_new(file) else panic("the server is still full")] = file
+    }
+
+    expect_all_restore(snapshots)
+  })
+}
