@@ -2463,3 +2463,51 @@ test "ten minutes after a deletion, a full server takes a backup of half of what
     expect_all_restore(snapshots)
   })
 }
+
+test "however a full server's space is freed, backups can use it, and it leaves the store's files" {
+  set_time_limit(120s)
+  with_server(() => {
+    main_host().edit_disk(disk => disk.free_bytes = 32_000 * kb)
+    seed = each(0..4)
+    var snapshots = Map<Int, NewFile>(), rng = random.new(seed)
+    abandoned = noise(0, file_size)
+    _ = begin("upload", "ann")
+    expect send("upload", add_file("a", [abandoned]) + abandoned) == need([abandoned]) + "OK\n"
+    close("upload")
+
+    for round in 0..4 {
+      fill_disk(edit snapshots, edit rng)
+      var freed = file_size
+      if round == seed {
+        move_clock(day)
+        wait(10s)
+      } else {
+        var ids = snapshots.keys()
+        rng.shuffle(edit ids)
+        freed = delete_all(edit snapshots, ids[..1 + rng.below(6)])
+      }
+
+      wait(250ms * rng.below(60))
+      if rng.below(2) == 0 {
+        power_loss()
+        start([])
+      }
+
+      if rng.below(2) == 0 {
+        // Two laptops need the space at once, before the server has had any time.
+        size = freed / 4
+        host("bo").write_file("new/file", noise(rng.below(1 << 40), size))
+        others = start_client("bo", "backup daily new")
+        file = NewFile { seed: rng.below(1 << 40), size }
+        snapshots[back_up_new(file) else panic("the server is still full")] = file
+        expect others.wait_for_exit(2h) == 0
+      }
+
+      wait(10m)
+      stored = listed().1.to_int() else panic("no total")
+      expect table_files().sum(file => file.1.size) < stored + stored / 50
+    }
+
+    expect_all_restore(snapshots)
+  })
+}
