@@ -18,9 +18,11 @@ None.
 12. A dry run changes nothing.
 13. `delete` removes only the backups that I named, and none at all if any of them wasn't mine when I asked.
 14. A backup that `list` shows after I've stopped a `delete` is never removed by that command, so long as my hang-up reached the server first.
+15. My backup isn't refused as out of space while the server could give deleted data's space back, unless that takes over 50 minutes.
 
 ## Other rules
-- Space is counted in the chunks' own bytes, without listings or the store's overhead. The store's files shrink a little later, as it merges them, and traces of deleted data can stay in them for 90 days.
+- Space is counted in the chunks' own bytes, without listings or the store's overhead. While the disk has room, the store's files shrink only as it merges them, and traces of deleted data can stay in them for 90 days.
+- After a restart, a server whose disk is short of room rewrites its files even if nothing was deleted, since it can't tell. A rewrite that fails is tried again a minute later, and backups don't wait for that.
 - Two uploads that list a new chunk at the same time are both asked for it. It's stored once.
 - An open upload counts as a user of the chunks that it has sent or was told not to send, so it can lower what deleting a snapshot frees. It's listed, and can be deleted, like a snapshot.
 - An upload is refused at the first `ADD` that lists a damaged chunk, before any `NEED`. That page still counts in its size, and it holds the page's stored chunks.

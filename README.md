@@ -46,6 +46,19 @@ The backups are deleted one at a time, oldest first, while other laptops' backup
 
 Once you've stopped `delete`, with one id or several, your next `list` is final: that command deletes nothing that it shows. **That needs your hang-up to reach the server.** If the connection dies silently, as when the laptop sleeps or loses its network, the server can't tell, and may go on to delete every backup that you named.
 
+## If the server's disk fills up
+A backup then fails with "error: the server is out of space", while `list`, `delete` and restores still work. Delete some backups, and run it again.
+
+The server gives deleted data's space back by rewriting all of its files. It begins within 10 seconds of a deletion's end, or of a restart, if the disk has under 800 MB free or has refused a backup. Its log says when that begins and ends. With more room, the files shrink only as the store merges them.
+- **The reserve.** Up to 350 MB of the disk is kept for deleting and rewriting, and the journal takes up to about 130 MB more.
+- **The time.** On one test machine, rewriting a full disk took up to 40 seconds for each 1,000 MB stored. Most of the space comes back near the end. A backup that needs it meanwhile waits for up to 50 minutes, and then fails, so on a large store you may have to run it again. With nothing to wait for, it's refused after 15 seconds.
+
+The space can't come back in these cases:
+- **Too little was freed.** The reserve grows and shrinks, and can take up the first few hundred MB. Delete more. A failed backup keeps what it sent for a day, so delete that upload too if you won't run it again.
+- **Something else fills the disk,** and takes the freed space or the reserve. Deleting and rewriting may then fail too. Remove other files until 500 MB are free, or move the data folder to a larger disk. The server keeps trying by itself.
+- **One of the store's files is damaged,** and the log says "can't rewrite the store's files". Mend it as below.
+- **A dry run is under way,** and keeps the files that it's reading. Wait for it, or stop it.
+
 ## If the server's disk goes bad
 Before the server tells a laptop not to send a chunk, it reads that chunk back and checks it. If it's damaged, the backup is refused with `ERR damaged`, and stays listed as an upload. Any other request that meets damaged data gets the same refusal. The client prints "error: the server's stored data is damaged", and exits with 1. A restore that meets a damaged chunk first prints `client: PATH is damaged on the server`, so run it again with `--except PATH` to get the rest.
 
@@ -149,6 +162,7 @@ The proofs take the store's word for what its tables do and for when a change is
 - That the bytes checked for a chunk that isn't sent are the stored ones, and that a request that meets damaged data gets `ERR damaged`.
 - That the test of a page's order refuses just the listings that couldn't be restored.
 - That space is reclaimed, and a silent upload deleted, without being asked for.
+- That freed space goes back to a disk that needs it, and that a backup waits for it. slow/full_disk.py checks that with the built programs, on an emulated disk of 4,000 MB.
 - That the server waits for a laptop whose disk is slow.
 - The rest of the client, and so the whole trip from a laptop's files back to files. That includes walking the folder, sending the listing, and warning of just the files that change or can't be opened or read.
 

@@ -1,5 +1,6 @@
 // A backup server that stores each chunk once. README.md describes its protocol.
 import cli
+import io
 import net
 import system
 import tasks
@@ -8,6 +9,7 @@ import server/listener
 import server/saved_state
 import server/saved_state_disk
 import ./deleting
+import ./room
 import ./state { database }
 import ./sweeper
 import ./talk
@@ -28,7 +30,7 @@ data Options is cli.Cli {
 // period. Its default of a day is far too often for an office's backups.
 const store_options = saved_state.Options { erase_within: 24h * 90 }
 
-fn serve(address: net.Address, tokens: config.Tokens) {
+fn serve(address: net.Address, tokens: config.Tokens, folder: io.Folder) {
   has_listened = listener.serve(
     address.host,
     address.port,
@@ -36,7 +38,7 @@ fn serve(address: net.Address, tokens: config.Tokens) {
     port => Console.line("listening on {address.line_with_port(port)}"),
     connection => talk.handle_connection(edit connection, tokens),
     talk.send_goodbye,
-    background: sweeper.run,
+    background: () => _ = tasks.all(sweeper.run, () => room.run(folder)),
   )
   if not has_listened { tasks.quit(1) }
 }
@@ -46,8 +48,9 @@ fn main() {
   options = cli.read<Options>("server")
   tokens = config.tokens_from_env("TOKENS")
   with saved_state.Store = saved_state_disk.open_in(database, options.data.path(), store_options) {
+    folder = io.Folder.open_to_read(options.data.path())
     with deleting.Turns = deleting.one_at_a_time() {
-      database.upkeep().run(() => serve(options.listen, tokens))
+      database.upkeep().run(() => serve(options.listen, tokens, folder))
     }
   }
 }

@@ -2401,28 +2401,32 @@ const kb = 1 << 10
 
 data NewFile { seed: Int, size: Size }
 
-// Has Ann back up a file, and waits for as long as the client does. Returns the snapshot's id, or
-// none if the server is out of space.
-fn back_up_new(file: NewFile) -> Int? {
-  host("ann").write_file("new/file", noise(file.seed, file.size))
-  backup = start_client("ann", "backup daily new")
+// Expects the store's tables to have next to nothing but what the server says that it stores.
+fn expect_no_waste() {
+  stored = listed().1.to_int() else panic("no total")
+  expect table_files().sum(file => file.1.size) < stored + stored / 50
+}
+
+// Waits for a backup, for as long as its client does. Returns the snapshot's id, or none if the
+// server is out of space, which it mustn't be while it could give some back.
+fn outcome_of(backup: HostProcess) -> Int? {
   exit_code = backup.wait_for_exit(2h)
   if exit_code == 0 {
     return backup.stdout().trim_prefix("snapshot ").cut(':').0.to_int()
   }
 
   expect (exit_code, backup.stderr()) == (1, "error: the server is out of space\n")
+  expect_no_waste()
   none
 }
 
-const file_size = 250 * kb
-
-// Backs up new files until one doesn't fit, and adds their snapshots.
-fn fill_disk(edit snapshots: Map<Int, NewFile>, edit rng: random.Rng) {
-  loop {
-    file = NewFile { seed: rng.below(1 << 40), size: file_size }
-    snapshots[back_up_new(file) else return] = file
-  }
+// Has Ann back up a new file, and returns whether it fit.
+fn back_up_new(edit snapshots: Map<Int, NewFile>, edit rng: random.Rng, size: Size) -> Bool {
+  file = NewFile { seed: rng.below(1 << 40), size }
+  host("ann").write_file("new/file", noise(file.seed, size))
+  id = outcome_of(start_client("ann", "backup daily new")) else return false
+  snapshots[id] = file
+  true
 }
 
 fn delete_all(edit snapshots: Map<Int, NewFile>, ids: [Int]) -> Int {
@@ -2443,11 +2447,12 @@ fn expect_all_restore(snapshots: Map<Int, NewFile>) {
 test "ten minutes after a deletion, a full server takes a backup of half of what was freed" {
   set_time_limit(120s)
   with_server(() => {
-    main_host().edit_disk(disk => disk.free_bytes = 32_000 * kb)
+    // On a smaller disk, the store's reserve would grow by more than is freed.
+    main_host().edit_disk(disk => disk.free_bytes = 80_000 * kb)
     var snapshots = Map<Int, NewFile>(), rng = random.new(1)
     is_killed = each(false, true)
-    for _ in 0..4 {
-      fill_disk(edit snapshots, edit rng)
+    for _ in 0..2 {
+      while back_up_new(edit snapshots, edit rng, 2_500 * kb) {}
       freed = delete_all(edit snapshots, snapshots.keys()[..4])
       if is_killed {
         wait(7s)
@@ -2456,35 +2461,33 @@ test "ten minutes after a deletion, a full server takes a backup of half of what
       }
 
       wait(10m)
-      file = NewFile { seed: rng.below(1 << 40), size: freed / 2 }
-      snapshots[back_up_new(file) else panic("the server is still full")] = file
+      expect back_up_new(edit snapshots, edit rng, freed / 2)
     }
 
     expect_all_restore(snapshots)
   })
 }
 
-test "however a full server's space is freed, backups can use it, and it leaves the store's files" {
+test "however a full server's space is freed, it leaves the files before a backup is refused" {
   set_time_limit(120s)
   with_server(() => {
     main_host().edit_disk(disk => disk.free_bytes = 32_000 * kb)
-    seed = each(0..4)
+    (seed, size) = (each(0..4), 250 * kb)
     var snapshots = Map<Int, NewFile>(), rng = random.new(seed)
-    abandoned = noise(0, file_size)
+    abandoned = noise(0, size)
     _ = begin("upload", "ann")
     expect send("upload", add_file("a", [abandoned]) + abandoned) == need([abandoned]) + "OK\n"
     close("upload")
 
     for round in 0..4 {
-      fill_disk(edit snapshots, edit rng)
-      var freed = file_size
+      while back_up_new(edit snapshots, edit rng, size) {}
       if round == seed {
         move_clock(day)
         wait(10s)
       } else {
         var ids = snapshots.keys()
         rng.shuffle(edit ids)
-        freed = delete_all(edit snapshots, ids[..1 + rng.below(6)])
+        _ = delete_all(edit snapshots, ids[..1 + rng.below(6)])
       }
 
       wait(250ms * rng.below(60))
@@ -2495,19 +2498,54 @@ test "however a full server's space is freed, backups can use it, and it leaves 
 
       if rng.below(2) == 0 {
         // Two laptops need the space at once, before the server has had any time.
-        size = freed / 4
         host("bo").write_file("new/file", noise(rng.below(1 << 40), size))
         others = start_client("bo", "backup daily new")
-        file = NewFile { seed: rng.below(1 << 40), size }
-        snapshots[back_up_new(file) else panic("the server is still full")] = file
-        expect others.wait_for_exit(2h) == 0
+        _ = back_up_new(edit snapshots, edit rng, size)
+        _ = outcome_of(others)
       }
 
       wait(10m)
-      stored = listed().1.to_int() else panic("no total")
-      expect table_files().sum(file => file.1.size) < stored + stored / 50
+      expect_no_waste()
     }
 
     expect_all_restore(snapshots)
+  })
+}
+
+test "a disk that has room isn't rewritten after a deletion or a restart" {
+  with_server(() => {
+    since = checkpoint()
+    _ = back_up("ann", "ann", ["red"], unknown: ["red"])
+    expect send("ann", "DELETE 1\n") == "OK 3\n"
+    wait(1m)
+    start([])
+    wait(1m)
+    expect not since.was_logged("being rewritten")
+
+    // Whatever takes the room, the server then rewrites its files, once.
+    main_host().edit_disk(disk => disk.free_bytes = 700_000 * kb)
+    wait(5m)
+    expect since.log_lines().count(line => line.contains("being rewritten")) == 1
+  })
+}
+
+test "a rewrite that fails is tried again, and holds up neither a refusal nor a shutdown" {
+  with_server(() => {
+    _ = back_up("ann", "ann", ["red"], unknown: ["red"])
+    expect send("ann", "DELETE 1\nLIST\n") == "OK 3\nOK 0 0\n"
+    since = checkpoint()
+    set_disk_fault(:full)
+    expect write_bytes("ann", "BEGIN home\n", 2m).bytes().utf8_lossy() == "ERR full\n"
+    expect since.was_logged("can't rewrite")
+
+    set_disk_fault(:ok)
+    if each(true, false) {
+      wait(2m)
+      expect since.was_logged("have been rewritten")
+    } else {
+      stopped = checkpoint()
+      send_sigterm()
+      expect stopped.exit_codes() == [0] and checkpoint().at - stopped.at < 5000
+    }
   })
 }

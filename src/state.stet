@@ -82,6 +82,8 @@ pub inline fn change<T: Copy + Owned, E: Copy + Owned>(edits: saved_state.Edit<S
   }
 }
 
+pub fn State.is_new(self) -> Bool { @next_id == 1 }
+
 // ## Uploading
 
 pub fn State.begin(edit self, owner: Str, label: Label, now: Moment) -> BackupId {

@@ -2,6 +2,7 @@
 import tasks
 import /share/protocol { BackupId }
 import ./connected { Connected }
+import ./room
 import ./state { change, database, State }
 
 const period = 5s
@@ -48,5 +49,7 @@ pub fn finish_reclaiming() {
       tx.allow_when_full()
       state.reclaim_page()
     })
+
+    room.note_removal()
   }
 }
