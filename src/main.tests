@@ -2549,3 +2549,63 @@ test "a rewrite that fails is tried again, and holds up neither a refusal nor a 
     }
   })
 }
+
+// ## A folder that changes
+
+fn move_on_laptop(from: Str, to: Str) {
+  host("ann").run_function(() => io.Folder.open_to_edit(".").rename(from, to))
+}
+
+// Backs up Ann's folder t, and calls `change` just before the client's nth file operation. Returns
+// none if it made no such operation.
+fn back_up_changing(operation: Int, change: concurrent fn()) -> CommandResult? {
+  wait(1s)
+  (result, changed) =
+    sim.pause_at_file_operation(operation, 1m, () => run_client("ann", "backup t t"), _ => change())
+  changed.map(_ => result)
+}
+
+fn changed_warnings(paths: [Text]) -> Text {
+  paths.map(path => "client: {path} changed while it was read\n").join("")
+}
+
+// This operation is one of the reads of a file of 600,000 bytes that's among the first few entries.
+const while_reading = 20
+
+test "a file that's moved to a folder that has been read gets that folder a warning" {
+  with_server(() => {
+    host("ann").write_file("t/a/note", "note")
+    host("ann").write_file("t/big", noise(1, 600_000))
+    host("ann").write_file("t/z/thesis", "thesis")
+    result = back_up_changing(while_reading, () => move_on_laptop("t/z/thesis", "t/a/thesis"))
+    expect result == CommandResult {
+      exit_code: 3,
+      stdout: "snapshot 1: 2 files, 600004 bytes, 600004 sent\n",
+      stderr: changed_warnings(["t/a"]),
+    }
+
+    expect restore_into("copy", "1")
+      == ["a 755 -", "a/note 644 note", "big 644 {noise(1, 600_000)}", "z 755 -"]
+
+    // A move just before a backup is no change.
+    move_on_laptop("t/a/thesis", "t/z/thesis")
+    expect run_client("ann", "backup t t") == printed(["snapshot 2: 3 files, 600010 bytes, 6 sent"])
+  })
+}
+
+test "a folder that's replaced while it's read gets a warning, and so does the one above" {
+  with_server(() => {
+    host("ann").write_file("t/p/a", noise(1, 600_000))
+    for path in ["t/p/b", "new/a", "new/b", "new/c"] { host("ann").write_file(path, path) }
+    result = back_up_changing(while_reading, () => {
+      move_on_laptop("t/p", "old")
+      move_on_laptop("new", "t/p")
+    })
+
+    expect result == CommandResult {
+      exit_code: 3,
+      stdout: "snapshot 1: 2 files, 600005 bytes, 600005 sent\n",
+      stderr: changed_warnings(["t", "t/p"]),
+    }
+  })
+}
