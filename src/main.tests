@@ -2609,3 +2609,54 @@ test "a folder that's replaced while it's read gets a warning, and so does the o
     }
   })
 }
+
+test "whenever a tree's names change, a backup has all of it as it once was, or else it warns" {
+  set_time_limit(120s)
+  with_server(() => {
+    // Each has its moves, and the folders whose names or times those change.
+    (moves, folders): (List<(Text, Text)>, List<Text>) = each(
+      ([("t/z/x", "t/a/x")], ["t/a", "t/z"]),
+      ([("t/a/d/x", "t/z/y")], ["t/a/d", "t/z"]),
+      ([("t/z/x", "t/b")], ["t", "t/z"]),
+      ([("t/z", "t/a/d/z")], ["t", "t/a/d", "t/z"]),
+      ([("t/a/d/x", "out/x")], ["t/a/d"]),
+      ([("out/new/x", "t/a/d/x")], ["t/a/d"]),
+      ([("t/a/d", "out/d"), ("out/new", "t/a/d")], ["t/a", "t/a/d"]),
+      ([("t/a", "out/a"), ("t/z", "t/a"), ("out/a", "t/z")], ["t", "t/a", "t/a/d", "t/z"]),
+    )
+
+    var warned = 0
+    for operation in 1..1_000 {
+      for path in ["t/a/d/x", "t/m", "t/z/x", "out/new/x", "out/new/y"] {
+        host("ann").write_file(path, path)
+      }
+
+      before = tree_at("t")
+      result = back_up_changing(operation, () => {
+        for (from, to) in moves { move_on_laptop(from, to) }
+      }) else break
+
+      if result.exit_code == 0 {
+        saved = tree_at("./{restore_from(result)}")
+        expect result.stderr == "" and (saved == before or saved == tree_at("t"))
+      } else {
+        expect result.exit_code == 3 and result.stdout.starts_with("snapshot")
+        lines = result.stderr.lines()
+        expect Set.of(lines.map(line => Text(line))).size == lines.size
+        for line in lines {
+          path =
+            line.trim_prefix("client: ").strip_suffix(" changed while it was read") else continue
+          is_file = before.any(entry => "t/{entry.0}" == path and entry.1 is not none)
+          expect is_file or folders.has(path)
+          if not is_file { warned += 1 }
+        }
+      }
+
+      host("ann").run_function(() => {
+        for name in ["t", "out"] { io.Folder.open_to_edit(".").remove_tree(name) }
+      })
+    }
+
+    expect warned > 0
+  })
+}
