@@ -20,6 +20,8 @@ In `list`, FREES is the space that deleting that backup would free. If a backup 
 
 A snapshot has files and folders with their modes, but no times or owners. A restore keeps the modes, except that only you can write, and you can always use a folder. The new folder itself is private, so `chmod` it if you want to share it. The client warns, finishes the snapshot and exits with 3 if it leaves out a link, a special file or something that it can't open, or if a file changed while it was read. The snapshot then has what was read of that file. A change is noticed by the file's size and its times of modification and change, so renaming it or setting its mode counts too. One that moves none of those is missed, as can happen within a tick of the disk's clock or through a memory mapping.
 
+The same goes for a folder, including the top one, if a name in it is added, removed or replaced between the client's listing it and its having been through the whole tree. That gets one warning, `client: PATH changed while it was read`, so a file that's moved about is never left out without one. The warning names the folder, and the snapshot may lack that file or have it twice, so back up again. Here too the client goes by the times, so it also warns if a folder is renamed or its mode is set. It misses a change within a tick of the disk's clock, or on a disk that doesn't keep folders' times.
+
 If an unchanged file can't be read to its end, as with a bad sector, the snapshot keeps the chunks that were cut before the failure, which may be none. The client warns of how many bytes are kept, finishes the snapshot and exits with 3.
 
 ## Getting one file back
@@ -164,6 +166,6 @@ The proofs take the store's word for what its tables do and for when a change is
 - That space is reclaimed, and a silent upload deleted, without being asked for.
 - That freed space goes back to a disk that needs it, and that a backup waits for it. slow/full_disk.py checks that with the built programs, on an emulated disk of 4,000 MB.
 - That the server waits for a laptop whose disk is slow.
-- The rest of the client, and so the whole trip from a laptop's files back to files. That includes walking the folder, sending the listing, and warning of just the files that change or can't be opened or read.
+- The rest of the client, and so the whole trip from a laptop's files back to files. That includes walking the folder, sending the listing, and warning of just the files and folders that change or can't be opened or read.
 
 On one test machine, a first backup of 4 GB ran at 80 MB/s, a repeat at 200 MB/s and a restore at 400 MB/s, with the server in 150 MB of memory. Reclaiming those 4 GB took 20 seconds. `versions` took under half a second for 365 snapshots of 50,000 files, which slow/year.py checks against a limit of 10.

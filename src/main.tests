@@ -1349,6 +1349,7 @@ test "an open file whose size and times can't be looked up doesn't cost the snap
     expect warnings == [
       "client: left out \"home/a\": the system reported an error\n",
       "client: home/a may have changed while it was read\n",
+      "client: home may have changed while it was read\n",
     ]
   })
 }
@@ -2561,7 +2562,7 @@ fn move_on_laptop(from: Str, to: Str) {
 fn back_up_changing(operation: Int, change: concurrent fn()) -> CommandResult? {
   wait(1s)
   (result, changed) =
-    sim.pause_at_file_operation(operation, 1m, () => run_client("ann", "backup t t"), _ => change())
+    sim.pause_at_file_operation(operation, 5m, () => run_client("ann", "backup t t"), _ => change())
   changed.map(_ => result)
 }
 
@@ -2658,5 +2659,32 @@ test "whenever a tree's names change, a backup has all of it as it once was, or 
     }
 
     expect warned > 0
+  })
+}
+
+test "a disk that's slow while folders are checked doesn't make the client skip one" {
+  with_server(() => {
+    laptop = host("ann")
+    for path in ["t/a/x", "t/b/x", "t/c/x", "t/z"] { laptop.write_file(path, "x") }
+    wait(1s)
+    laptop.set_disk_fault(:stalled("t/z"))
+    backup = start_client("ann", "backup t t")
+    wait(1s)
+    for folder in ["t", "t/a", "t/c"] { laptop.write_file("{folder}/new", "") }
+
+    operation = each(1..=20)
+    (exit_code, delay) = sim.pause_at_file_operation(
+      operation,
+      5m,
+      () => {
+        laptop.set_disk_fault(:ok)
+        backup.wait_for_exit(1h)
+      },
+      _ => wait(2m),
+    )
+    if operation == 20 { expect delay is none }  // So no operation was left out.
+
+    expect (exit_code, backup.stdout()) == (3, "snapshot 1: 4 files, 4 bytes, 1 sent\n")
+    expect backup.stderr() == changed_warnings(["t", "t/a", "t/c"])
   })
 }

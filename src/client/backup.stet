@@ -3,6 +3,7 @@ import error
 import file_details
 import io
 import system
+import unix
 import /share/chunk { Chunk, ChunkId }
 import /share/listing { Entry, Item, TreePath }
 import /share/protocol { Label, max_page_entries }
@@ -31,25 +32,36 @@ unique type Upload {
   page_chunks: Map<ChunkId, List<u8>> = Map(),
   page_bytes: Int = 0,
   page_started: MonotonicTime,
+  folders: Deque<ListedFolder> = Deque(),  // those that are still to be checked for changes
   earlier_pages: ProofOnly<List<Entry>> = proof_only([]),
 }
 
 pub fn run(take session: Session, label: Label, top: io.Folder) -> Summary {
+  version = Version.of(file_details.metadata_of(top))
   names = top.list_names()
   session.send("BEGIN {label}\n")
   id = session.read_number("OK")
 
   var upload = Upload { session, summary: Summary { id }, page_started: Clock.monotonic() }
+  upload.folders.push_back(ListedFolder { path: "", version })
   upload.add_all(top, "", names)
+
+  // A file may be moved into any folder that was passed, so none is checked until the walk is over.
+  // If that's slow, the rest are checked once the server is no longer waiting.
+  while not upload.is_page_late() and upload.folders.pop_front() is some(folder) {
+    upload.check_folder(top, folder)
+  }
+
   upload.send_page()
   upload.session.send("FINISH\n")
   upload.session.read_ok()
+  while upload.folders.pop_front() is some(folder) { upload.check_folder(top, folder) }
   upload.summary
 }
 
 // ## Walking the tree
 
-type Opened = file(Item, io.File, Version) | folder(Item, names: List<Text>) | link
+type Opened = file(Item, io.File, Version) | folder(Item, Version, names: List<Text>) | link
 
 fn open(top: io.Folder, path: Str) -> Opened {
   tree_path = TreePath.of(system.raw_name_bytes(path)) else fail top.error(path, :too_large)
@@ -58,10 +70,10 @@ fn open(top: io.Folder, path: Str) -> Opened {
   match metadata.kind {
     :file => {
       file = top.open(path)
-      version = version_of(file)
+      version = Version.of(file_details.metadata_of(file))
       :file(item, file, version)
     }
-    :folder => :folder(item, top.list_names(path))
+    :folder => :folder(item, Version.of(metadata), top.list_names(path))
     :link => :link
     else => fail top.error(path, :not_file)
   }
@@ -79,7 +91,8 @@ fn Upload.add_all(edit self, top: io.Folder, prefix: Str, names: [Text]) fails e
 
     match opened {
       :file(item, file, version) => @add_file(item, file, version)
-      :folder(item, inner_names) => {
+      :folder(item, version, inner_names) => {
+        @folders.push_back(ListedFolder { path, version })
         @add(:folder(item))
         @add_all(top, "{path}/", inner_names)
       }
@@ -108,7 +121,7 @@ fn Upload.add_file(edit self, item: Item, file: io.File, opened_as: Version) {
   @add_contents(file) catch io.Error(_) { is_whole = false }
 
   // A read also fails if the file has become shorter, which is a change like any other.
-  latest: Version? = some(version_of(file)) catch _ { none }
+  latest: Version? = some(Version.of(file_details.metadata_of(file))) catch _ { none }
   if latest is some(version) and version != opened_as {
     @warn("{file.name} changed while it was read")
   } else if not is_whole {
@@ -122,9 +135,23 @@ fn Upload.add_file(edit self, item: Item, file: io.File, opened_as: Version) {
 // A program can put back the time that it modified a file, but not the time of the latest change.
 data Version { size: Int, modified: system.FileTime, changed: system.FileTime }
 
-fn version_of(file: io.File) -> Version {
-  metadata = file_details.metadata_of(file)
+fn Version.of(metadata: unix.Metadata) -> Version {
   Version { size: metadata.size, modified: metadata.modified, changed: metadata.changed }
+}
+
+// The version is from just before the folder's names were listed. The top folder's path is empty.
+data ListedFolder { path: Text, version: Version }
+
+fn Upload.check_folder(edit self, top: io.Folder, folder: ListedFolder) {
+  name = top.name_of(folder.path)
+  latest = file_details.metadata_in(top, folder.path) catch _ {
+    @warn("{name} may have changed while it was read")
+    return
+  }
+
+  if latest.map(it => Version.of(it)) != folder.version {
+    @warn("{name} changed while it was read")
+  }
 }
 
 fn Upload.add_contents(edit self, file: io.File) {
@@ -177,8 +204,10 @@ fn Upload.add(edit self, take entry: Entry) {
 
   @page.push(entry)
   is_full = @page.size == max_page_entries or @page_bytes >= max_page_bytes
-  if is_full or Clock.monotonic() - @page_started >= max_page_time { @send_page() }
+  if is_full or @is_page_late() { @send_page() }
 }
+
+fn Upload.is_page_late(self) -> Bool { Clock.monotonic() - @page_started >= max_page_time }
 
 fn Upload.send_page(edit self) {
   claim if succeeds { @page.is_empty() and @earlier_pages == (old self).entries() }
