@@ -2688,3 +2688,27 @@ test "a disk that's slow while folders are checked doesn't make the client skip 
     expect backup.stderr() == changed_warnings(["t", "t/a", "t/c"])
   })
 }
+
+// ## A stopped restore
+
+fn names_in(folder: Path) -> List<Text> { host("ann").run_function(() => io.list_names(folder)) }
+
+test "a restore that's stopped while its server is silent leaves nothing" {
+  with_server(() => {
+    host("ann").write_file("src/f", "mine")
+    listen_at("impostor", 9000)
+    command = "BACKUP_TOKEN=x --server server:9000 restore 1 --into src/back"
+    restore = host("ann").start_command(command, program: "client")
+    expect send("impostor", "") == "LOGIN x\n"
+    expect send("impostor", "OK\n") == "PICK 1 0\n"
+    _ = send(
+      "impostor",
+      restored_file("a", ["red"]) + each("", "FILE 6", chunk_line("blue") + "bl"),
+    )
+
+    (signal, exit_code): (unix.SignalKind, Int) = each((:int, 130), (:term, 143), (:hup, 129))
+    restore.signal(signal)
+    expect restore.wait_for_exit(1s) == exit_code
+    expect names_in("src") == ["f"]
+  })
+}
