@@ -2712,3 +2712,50 @@ test "a restore that's stopped while its server is silent leaves nothing" {
     expect names_in("src") == ["f"]
   })
 }
+
+test "whenever a restore is stopped, and however often, it leaves the whole folder or nothing" {
+  set_time_limit(120s)
+  with_server(() => {
+    laptop = host("ann")
+    laptop.write_file("home/.partial-tree-of-old/a", "renamed last")
+    laptop.write_file("home/docs/large", noise(1, 200_000))
+    laptop.write_file("home/docs/small", "small")
+    set_mode("home/docs", 0o700)
+    expect run_client("ann", "backup home home").exit_code == 0
+    laptop.write_file("src/f", "mine")
+
+    (signal, exit_code): (unix.SignalKind, Int) = each((:int, 130), (:term, 143), (:hup, 129))
+    is_repeated = each(false, true)
+    var outcomes = List<Int?>()
+    for operation in 1..1_000 {
+      restore = start_client("ann", "restore 1 --into src/back")
+      (outcome, stop) = sim.pause_at_file_operation(
+        operation,
+        1m,
+        () => restore.wait_for_exit(1m),
+        _ => {
+          restore.signal(signal)
+          if is_repeated {
+            wait(1s)
+            if restore.exit_code() is none { restore.signal(signal) }
+          }
+        },
+      )
+
+      outcomes.push(outcome)
+      if outcome == 0 {
+        expect names_in("src") == ["back", "f"] and tree_at("src/back") == tree_at("home")
+        laptop.run_function(() => io.Folder.open_to_edit("src").remove_tree("back"))
+      } else {
+        expect outcome == exit_code and names_in("src") == ["f"]
+      }
+
+      if stop is none { break }
+    }
+
+    // Only a restore that's all but done goes on to its end.
+    expect outcomes.count(it => it == exit_code) > outcomes.size / 2
+    outcomes.dedup()
+    expect outcomes == [exit_code, 0]
+  })
+}
