@@ -20,6 +20,7 @@ None.
 14. A backup that `list` shows after I've stopped a `delete` is never removed by that command, so long as my hang-up reached the server first.
 15. My backup isn't refused as out of space while the server could give deleted data's space back, unless that takes over 50 minutes.
 16. A file that's in my folder throughout a backup, even if it's moved about, is never left out without a warning and exit 3, so long as the disk's times show the move.
+17. A restore that I interrupt with SIGINT, SIGTERM or SIGHUP leaves either the whole folder or nothing.
 
 ## Other rules
 - Space is counted in the chunks' own bytes, without listings or the store's overhead. While the disk has room, the store's files shrink only as it merges them, and traces of deleted data can stay in them for 90 days.
@@ -43,7 +44,8 @@ None.
 - If a file is read to its end, but its size and times then can't be looked up, it's kept with the warning `PATH may have changed while it was read`. A folder whose times can't be looked up again gets the same warning, and one that's gone counts as changed.
 - Folders' warnings come after all others. If checking them takes about a minute, the client finishes the snapshot before it checks the rest, so it may also warn of a change from just after the walk.
 - The client restores only into a folder that doesn't exist yet.
-- A name that begins `.partial-tree-of-` is restored as `restoring-…`, and renamed just after the folder appears. A restore that's killed or fails at that moment leaves it so.
+- A stopped restore prints `error: the restore was stopped`. SIGINT stops one even if a script started it with `&`, but SIGHUP doesn't under `nohup`.
+- A name that begins `.partial-tree-of-` is restored as `restoring-…`, and renamed just after the folder appears. A restore that's killed outright or fails at that moment leaves it so.
 - In a printed path, the control characters are U+0000 to U+001F and U+007F to U+009F.
 - In a PATH, any byte may be escaped, in either case of hex, and only a backslash has to be. `.` and `./` name no entry, so they're usage errors.
 - Toward a restore's 1,000 paths, a repeated path counts once, but two that overlap count as two.

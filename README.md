@@ -24,6 +24,8 @@ The same goes for a folder, including the top one, if a name in it is added, rem
 
 If an unchanged file can't be read to its end, as with a bad sector, the snapshot keeps the chunks that were cut before the failure, which may be none. The client warns of how many bytes are kept, finishes the snapshot and exits with 3.
 
+If you stop a restore with Ctrl-C, SIGTERM or SIGHUP, it removes all that it wrote, and then ends by that signal. That can take a few seconds for each 100,000 files, and another Ctrl-C doesn't cut it short. One that's already whole stays, and exits with 0. A harder kill, such as `kill -9` or a power cut, leaves a hidden folder beside the new one, as `src/.partial-tree-of-back` for `--into src/back`. Remove that with `rm -r`, or run the restore again, which clears it. Until then a backup of `src` takes it in.
+
 ## Getting one file back
     out/client --server 127.0.0.1:7070 files 1 docs
     out/client --server 127.0.0.1:7070 versions docs/plan.txt
@@ -166,6 +168,7 @@ The proofs take the store's word for what its tables do and for when a change is
 - That space is reclaimed, and a silent upload deleted, without being asked for.
 - That freed space goes back to a disk that needs it, and that a backup waits for it. slow/full_disk.py checks that with the built programs, on an emulated disk of 4,000 MB.
 - That the server waits for a laptop whose disk is slow.
+- That a stopped restore leaves the whole folder or nothing.
 - The rest of the client, and so the whole trip from a laptop's files back to files. That includes walking the folder, sending the listing, and warning of just the files and folders that change or can't be opened or read.
 
 On one test machine, a first backup of 4 GB ran at 80 MB/s, a repeat at 200 MB/s and a restore at 400 MB/s, with the server in 150 MB of memory. Reclaiming those 4 GB took 20 seconds. `versions` took under half a second for 365 snapshots of 50,000 files, which slow/year.py checks against a limit of 10.

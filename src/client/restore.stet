@@ -2,7 +2,10 @@
 import error
 import file_trees
 import io
+import sockets { Signals }
 import system { EntryMetadata, UnpackStep }
+import tasks
+import unix
 import /share/listing { TreePath }
 import /share/protocol { BackupId }
 import /share/selection { Selection }
@@ -27,7 +30,27 @@ fn tree_options() -> system.TreeOptions {
 
 type Reader { id: BackupId, stand_ins: StandIns, latest_file: TreePath? = none }
 
+// A signal cancels the saving, which then removes what it wrote. Unlike `sockets.until_signal`,
+// this doesn't let a second Ctrl-C or a time limit cut that short.
 pub fn run(edit server: Session, id: BackupId, chosen: Selection, folder: Path) {
+  sockets.receive_signals([:int, :term, :hup], signals => {
+    var received: unix.SignalKind? = none
+    stand_ins = tasks.cancel_when_with(
+      edit received,
+      () => save(edit server, id, chosen, folder),
+      slot => slot = signals.next(),
+    ) catch e {
+      signal = received else fail e
+      Signals.exit_with_signal(signal)  // as a shell expects
+      fail error.other("the restore was stopped")
+    }
+
+    // The folder is there now, so a signal no longer stops anything.
+    stand_ins.rename_all(io.Folder.open_to_edit(folder))
+  })
+}
+
+fn save(edit server: Session, id: BackupId, chosen: Selection, folder: Path) -> StandIns {
   server.send("PICK {id} {chosen.text()}")
   keep = file_trees.Preserve { times: false, modes: true }
   var reader = Reader { id, stand_ins: StandIns() }
@@ -35,7 +58,7 @@ pub fn run(edit server: Session, id: BackupId, chosen: Selection, folder: Path) 
     reader.read_step(edit server, edit bytes)
   })
 
-  reader.stand_ins.rename_all(io.Folder.open_to_edit(folder))
+  reader.stand_ins
 }
 
 // Reads the next entry. If it's a chunk, its bytes are added to `file_bytes`.
