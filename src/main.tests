@@ -2759,3 +2759,27 @@ test "whenever a restore is stopped, and however often, it leaves the whole fold
     expect outcomes == [exit_code, 0]
   })
 }
+
+// ## Long names
+
+test "a name of 255 bytes restores, and a longer one is refused" {
+  with_server(() => {
+    (longest, too_long) = ("n".repeat(255), "n".repeat(256))
+    sign_in("ann", "ann")
+    back_up_pages("ann", ["FILE 644 {longest}\n"])
+    back_up_pages("ann", ["FOLDER 755 {longest}\nFILE 644 {longest}/{longest}\n"])
+    expect restore_into("a", "1") == ["{longest} 644 "]
+    expect restore_into("b", "2") == ["{longest} 755 -", "{longest}/{longest} 644 "]
+
+    for page in [
+      "FILE 644 {too_long}\n",
+      "FOLDER 755 {too_long}\n",
+      "FOLDER 755 d\nFILE 644 d/{too_long}\n",
+      "FILE 644 {"%C3%A9".repeat(128)}\n",
+    ] {
+      _ = begin("uploader", "ann")
+      expect_refusal("uploader", "ADD {page.lines().size}\n{page}", "bad_listing")
+      close("uploader")
+    }
+  })
+}
