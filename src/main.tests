@@ -2783,3 +2783,41 @@ test "a name of 255 bytes restores, and a longer one is refused" {
     }
   })
 }
+
+test "a listing of any names is either refused or restores, and only a long name is refused" {
+  with_server(() => {
+    var rng = random.new(each(0..3)), outcomes = Set<Bool>()
+    for _ in 0..30 {
+      // A chain of folders that ends in a file or a folder, with each entry on a page of its own.
+      id = begin("uploader", "ann")
+      var path = List<u8>(), is_refused = false
+      depth = 1 + rng.below(16)
+      for level in 1..=depth {
+        unit = ["n", " ", "%", "é", "€", ".partial-tree-of-"][rng.below(6)]
+        size = if rng.below(12) == 0 { 256 + rng.below(3) } else { [9, 254, 255][rng.below(3)] }
+        if level > 1 { path.push('/') }
+        path.extend(unit.repeat(size).bytes[..size])
+
+        kind = if level == depth and rng.below(2) == 0 { "FILE" } else { "FOLDER" }
+        reply = send("uploader", "ADD 1\n{kind} 755 {path.percent_encode()}\n")
+        is_refused = reply != need([])
+        if is_refused {
+          expect reply == "ERR bad_listing\n" and size > 255
+          break
+        }
+      }
+
+      outcomes.add(is_refused)
+      if not is_refused {
+        expect send("uploader", "FINISH\n") == "OK\n"
+        expect run_client("ann", "restore {id} --into copy{id}") == CommandResult {}
+        restored = tree_at("./copy{id}")
+        expect restored.size == depth and system.raw_name_bytes(restored[depth - 1].0) == path
+      }
+
+      close("uploader")
+    }
+
+    expect outcomes.size == 2
+  })
+}
