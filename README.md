@@ -18,7 +18,7 @@ Then, as a laptop:
 
 In `list`, FREES is the space that deleting that backup would free. If a backup is interrupted, run it again within a day, and what the server saved isn't sent twice.
 
-A snapshot has files and folders with their modes, but no times or owners. A restore keeps the modes, except that only you can write, and you can always use a folder. The new folder itself is private, so `chmod` it if you want to share it. The client warns, finishes the snapshot and exits with 3 if it leaves out a link, a special file or something that it can't open, or if a file changed while it was read. The snapshot then has what was read of that file. A change is noticed by the file's size and its times of modification and change, so renaming it or setting its mode counts too. One that moves none of those is missed, as can happen within a tick of the disk's clock or through a memory mapping.
+A snapshot has files and folders with their modes, but no times or owners. A restore keeps the modes, except that only you can write, and you can always use a folder. The new folder itself is private, so `chmod` it if you want to share it. The client warns, finishes the snapshot and exits with 3 if it leaves out a link, a special file, a name of over 255 bytes or something that it can't open, or if a file changed while it was read. The snapshot then has what was read of that file. A change is noticed by the file's size and its times of modification and change, so renaming it or setting its mode counts too. One that moves none of those is missed, as can happen within a tick of the disk's clock or through a memory mapping.
 
 The same goes for a folder, including the top one, if a name in it is added, removed or replaced between the client's listing it and its having been through the whole tree. That gets one warning, `client: PATH changed while it was read`, so a file that's moved about is never left out without one. The warning names the folder, and the snapshot may lack that file or have it twice, so back up again. Here too the client goes by the times, so it also warns if a folder is renamed or its mode is set. It misses a change within a tick of the disk's clock, or on a disk that doesn't keep folders' times.
 
@@ -85,6 +85,7 @@ When the refusal appears, act soon. Backups and restores that meet no damage go 
 - A signed-in laptop can get any chunk that it can name or guess, so laptops that share a server must trust each other that far.
 - The server asks for any chunk that it doesn't have now, even one that it once had and reclaimed.
 - A snapshot stays until its owner deletes it.
+- A file's or folder's name may have 255 bytes. An `ADD` with a longer one gets `ERR bad_listing`. If a snapshot from an earlier server has one, restore it with `--except` of that path.
 - A restore is all or nothing, so names that differ only in case need a disk that tells them apart, or a restore each.
 - `versions` reads the file's list of chunks in each snapshot, which takes about 2 seconds for each TB that its rows add up to. So a year of a file over 15 GB takes more than 10 seconds, as can a path that would come just after it and isn't there.
 - A dry run of several ids looks at every chunk on the server, as does one of a single id while a deletion is being reclaimed. That takes 7 to 30 seconds for each million chunks, which is about 50 GB, and longer if hundreds of the named backups share them.
@@ -110,7 +111,7 @@ A request is a line of words. A refusal is `ERR word` (share/protocol.stet expla
 | `CLEAR n`, and n lines with an id (1 to 1,000) | Any number of `WAIT` lines, and then `OK freed-bytes`, once they're all deleted |
 | `FREES n`, and n lines with an id | The same, with the bytes that `CLEAR` would free. It changes nothing. |
 
-An entry is `FOLDER mode path`, `FILE mode path` or `CHUNK sha256 size`, and a file's chunks follow it. A mode is octal, a hash is hex, a path is percent-encoded and has at most 4,096 bytes, and a chunk has 1 to 262,144. Entries go depth first, with each folder's names in the order of their bytes.
+An entry is `FOLDER mode path`, `FILE mode path` or `CHUNK sha256 size`, and a file's chunks follow it. A mode is octal, a hash is hex, a path is percent-encoded and has at most 4,096 bytes once decoded, each name in it has at most 255, and a chunk has 1 to 262,144. Entries go depth first, with each folder's names in the order of their bytes.
 
 A choice is a line, `ONLY path` or `EXCEPT path`, that works as the client's option does. An `ONLY` that an `EXCEPT` covers gets `ERR bad_request`. If the snapshot lacks any of the paths, the whole reply is `ABSENT path`, and the connection stays open. Otherwise a reply to `RESTORE`, `PICK` or `FILES` is whole only if it ends with `OK`.
 
@@ -122,7 +123,7 @@ The proofs take the store's word for what its tables do and for when a change is
 **Of the server's state,** after every change that it can make, however uploads and deletions are interleaved:
 - Every chunk that a snapshot or an open upload has listed is stored, apart from those that the upload has been asked for and not yet sent. A stored chunk's bytes match its hash and size.
 - A snapshot goes only when its owner deletes it. So does an open upload, unless it has saved nothing for 24 hours by the server's clock. An expiry also spares the uploads that it's told are still connected, but finding those is only tested. While a backup is there, it loses no page or chunk, and a snapshot doesn't change at all.
-- As long as the store can save it, a laptop with fewer than 10,000 backups can begin an upload. Each page of its listing (one `ADD`) is accepted if it passes the test of its order, and so are the chunks that it's asked for. It can finish once it has sent those, and that leaves a snapshot with all of its pages and chunks.
+- As long as the store can save it, a laptop with fewer than 10,000 backups can begin an upload. Each page of its listing (one `ADD`) is accepted if it's well formed and passes the test of its order, and so are the chunks that it's asked for. It can finish once it has sent those, and that leaves a snapshot with all of its pages and chunks.
 - Reading a snapshot gives the entries that were added, and for each chunk, bytes that match its name.
 - An upload is asked for exactly those chunks of a page that aren't stored, each once.
 - A backup's FREES is the size of the chunks that it uses and no other backup does. Deleting it reports that figure, and frees exactly that much, less any chunk that an upload takes up before it's reclaimed.
@@ -164,7 +165,7 @@ The proofs take the store's word for what its tables do and for when a change is
 - That damage or a deletion never makes a short answer look whole, and that the right file is named as damaged.
 - That confirmed snapshots and deletions survive crashes, power failures and a failing disk.
 - That the bytes checked for a chunk that isn't sent are the stored ones, and that a request that meets damaged data gets `ERR damaged`.
-- That the test of a page's order refuses just the listings that couldn't be restored.
+- That the tests of a page's order and of its names' lengths refuse just the listings that couldn't be restored.
 - That space is reclaimed, and a silent upload deleted, without being asked for.
 - That freed space goes back to a disk that needs it, and that a backup waits for it. slow/full_disk.py checks that with the built programs, on an emulated disk of 4,000 MB.
 - That the server waits for a laptop whose disk is slow.

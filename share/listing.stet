@@ -13,6 +13,12 @@ fn is_tree_path(path: [u8]) -> Bool {
     and path.split('/').all(name => not name.is_empty() and name != "." and name != "..")
 }
 
+// Most disks can't restore a longer name. That isn't part of TreePath, as an old snapshot may have
+// one.
+pub const max_name_size = 255
+
+pub fn has_long_name(path: [u8]) -> Bool { path.split('/').any(name => name.size > max_name_size) }
+
 pub type Mode = Int where 0 <= it <= 0o777
 
 pub data Item { path: TreePath, mode: Mode }

@@ -9,6 +9,7 @@ import server/scenarios {
   power_loss, read_file, run_command, send_sigterm, set_disk_fault, start, wait, write_bytes,
 }
 import /share/chunk { ChunkId }
+import /share/listing
 import ./client/main as client
 
 with scenarios
@@ -2820,4 +2821,63 @@ test "a listing of any names is either refused or restores, and only a long name
 
     expect outcomes.size == 2
   })
+}
+
+test "the client leaves out a name that's too long, and all that's below it" {
+  with_server(() => {
+    (longest, too_long) = ("n".repeat(255), each("n".repeat(256), "é".repeat(128)))
+    host("ann").edit_disk(disk => {
+      for path in [longest, "{too_long}{each("", "/inner")}"] {
+        disk.write_file("home/{path}", "x")
+      }
+    })
+
+    expect run_client("ann", "backup home home") == CommandResult {
+      exit_code: 3,
+      stdout: "snapshot 1: 1 file, 1 bytes, 1 sent\n",
+      stderr: "client: left out \"home/{too_long}\": its name has over 255 bytes\n",
+    }
+
+    expect restore_into("copy", "1") == ["{longest} 644 x"]
+  })
+}
+
+// Saves a snapshot with a name that's too long, as an earlier server would have.
+fn save_long_name() -> u8 {
+  entries = ["a", "n".repeat(256)].map(name => {
+    listing.parse_entry("FILE 644 {name}") else panic("it can't be parsed")
+  })
+
+  with saved_state.Store = saved_state_disk.open_in(database, "data") {
+    state.change((saved, tx) => {
+      id = saved.begin("ann", "home", tx.now)
+      _ = saved.add_page(id, entries, tx.now)
+      saved.finish(id)
+    })
+  }
+
+  0
+}
+
+test "a snapshot that already has a name that's too long can be listed, used and deleted" {
+  tokens = "TOKENS=ann:{token_of("ann")}"
+  scenarios.run(
+    main,
+    autostart: false,
+    settings: ["--listen", "0.0.0.0:8090", "--data", "data", tokens],
+    other_programs: name => if name == "client" {
+      client.main()
+    } else {
+      save_long_name() catch _ { 1 }
+    },
+    () => {
+      expect run_command("", program: "earlier").exit_code == 0
+      start([])
+      too_long = "n".repeat(256)
+      expect listed() == ("1", "0")
+      expect run_client("ann", "files 1") == printed(["file 644 0 a", "file 644 0 {too_long}"])
+      expect restore_into("copy", "1 --except {too_long}") == ["a 644 "]
+      expect run_client("ann", "delete 1") == printed(["freed 0 bytes"])
+    },
+  )
 }

@@ -265,7 +265,9 @@ fn read_page(edit connection: Connection, count: EntryCount) -> List<Entry> {
   var entries = List<Entry>()
   for _ in 0..count {
     line = read_text_line(edit connection, listing.max_entry_line_size)
-    entries.push(listing.parse_entry(line) else fail Refusal.bad_listing)
+    entry = listing.parse_entry(line) else fail Refusal.bad_listing
+    if entry.item() is some(item) and listing.has_long_name(item.path) { fail Refusal.bad_listing }
+    entries.push(entry)
   }
 
   entries

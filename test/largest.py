@@ -10,6 +10,7 @@ from concurrent.futures import ThreadPoolExecutor
 PAGE_ENTRIES = 1000
 CHUNK_SIZE = 256 << 10
 PATH_SIZE = 4096
+NAME_SIZE = 255
 IDS = 1000
 TOKEN = "0123456789abcdef"
 PORT = int(os.environ["PORT"])
@@ -35,19 +36,20 @@ class Laptop:
             line = self.read_line()
         return line
 
-    def back_up(self, page, numbers):
+    def back_up(self, pages, numbers):
         """`numbers` has the number of the chunk that each CHUNK line names."""
         backup = int(self.ask("BEGIN largest").removeprefix("OK "))
-        count = int(self.ask(f"ADD {len(page)}", *page).removeprefix("NEED "))
-        for line in [self.read_line() for _ in range(count)]:
-            self.stream.write(chunk(numbers[line]))
-        assert self.read_line() == "OK"
+        for page in pages:
+            count = int(self.ask(f"ADD {len(page)}", *page).removeprefix("NEED "))
+            for line in [self.read_line() for _ in range(count)]:
+                self.stream.write(chunk(numbers[line]))
+            assert self.read_line() == "OK"
         assert self.ask("FINISH") == "OK"
         return backup
 
-    def check_restore(self, backup, page, numbers):
+    def check_restore(self, backup, entries, numbers):
         line = self.ask(f"RESTORE {backup}")
-        for expected in page:
+        for expected in entries:
             assert line == expected
             if line in numbers:
                 assert self.stream.read(CHUNK_SIZE) == chunk(numbers[line])
@@ -59,10 +61,10 @@ def chunk(number):
     return number.to_bytes(8, "big") + FILLER
 
 
-def round_trip(page, numbers):
+def round_trip(pages, numbers):
     laptop = Laptop()
-    backup = laptop.back_up(page, numbers)
-    laptop.check_restore(backup, page, numbers)
+    backup = laptop.back_up(pages, numbers)
+    laptop.check_restore(backup, sum(pages, []), numbers)
     return backup
 
 
@@ -71,19 +73,22 @@ def large_chunks(first, count):
         f"CHUNK {hashlib.sha256(chunk(number)).hexdigest()} {CHUNK_SIZE}": number
         for number in range(first, first + count)
     }
-    return round_trip(["FILE 644 large", *numbers], numbers)
+    return round_trip([["FILE 644 large", *numbers]], numbers)
 
 
 def long_paths():
-    padding = "%FF" * (PATH_SIZE - 4)
-    paths = [f"{number:04}{padding}" for number in range(PAGE_ENTRIES)]
+    sizes = [NAME_SIZE] * 15 + [NAME_SIZE - 4]
+    assert sum(sizes) + len(sizes) + 4 == PATH_SIZE
+    names = ["%FF" * size for size in sizes]
+    folders = [f"FOLDER 755 {'/'.join(names[:depth + 1])}" for depth in range(len(names))]
+    paths = ["/".join([*names, f"{number:04}"]) for number in range(PAGE_ENTRIES)]
     page = [f"FILE 644 {path}" for path in paths]
-    backup = round_trip(page, {})
+    backup = round_trip([folders, page], {})
 
     laptop = Laptop()
     choices = [f"ONLY {path}" for path in paths[1:]] + [f"EXCEPT {paths[0]}"]
     with_sizes = [line for entry in page[1:] for line in (entry, "SIZE 0")]
-    for request, lines in [("PICK", page[1:]), ("FILES", with_sizes)]:
+    for request, lines in [("PICK", folders + page[1:]), ("FILES", with_sizes)]:
         first = laptop.ask(f"{request} {backup} {len(choices)}", *choices)
         assert [first, *(laptop.read_line() for _ in lines)] == [*lines, "OK"]
 

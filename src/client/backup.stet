@@ -61,10 +61,16 @@ pub fn run(take session: Session, label: Label, top: io.Folder) -> Summary {
 
 // ## Walking the tree
 
-type Opened = file(Item, io.File, Version) | folder(Item, Version, names: List<Text>) | link
+type Opened =
+  | file(Item, io.File, Version)
+  | folder(Item, Version, names: List<Text>)
+  | link
+  | long_name
 
 fn open(top: io.Folder, path: Str) -> Opened {
   tree_path = TreePath.of(system.raw_name_bytes(path)) else fail top.error(path, :too_large)
+  if listing.has_long_name(tree_path) { return :long_name }
+
   metadata = file_details.metadata_in(top, path) else fail top.error(path, :missing)
   item = Item { path: tree_path, mode: metadata.mode & 0o777 }
   match metadata.kind {
@@ -96,12 +102,15 @@ fn Upload.add_all(edit self, top: io.Folder, prefix: Str, names: [Text]) fails e
         @add(:folder(item))
         @add_all(top, "{path}/", inner_names)
       }
-      :link => {
-        quoted: LogLine = "{top.name_of(path)}"
-        @warn("left out {quoted}: it's a link")
-      }
+      :link => @leave_out(top.name_of(path), "it's a link")
+      :long_name => @leave_out(top.name_of(path), "its name has over {listing.max_name_size} bytes")
     }
   }
+}
+
+fn Upload.leave_out(edit self, name: Str, reason: Str) {
+  quoted: LogLine = "{name}"
+  @warn("left out {quoted}: {reason}")
 }
 
 fn Upload.add_file(edit self, item: Item, file: io.File, opened_as: Version) {
