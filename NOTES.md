@@ -18,7 +18,7 @@ None.
 12. A dry run changes nothing.
 13. `delete` removes only the backups that I named, and none at all if any of them wasn't mine when I asked.
 14. A backup that `list` shows after I've stopped a `delete` is never removed by that command, so long as my hang-up reached the server first.
-15. My backup isn't refused as out of space while the server could give deleted data's space back, unless that takes over 50 minutes.
+15. My backup isn't refused as out of space while the server could give deleted data's space back, unless that has just failed, or takes over 50 minutes.
 16. A file that's in my folder throughout a backup, even if it's moved about, is never left out without a warning and exit 3, so long as the disk's times show the move.
 17. A restore that I interrupt with SIGINT, SIGTERM or SIGHUP leaves either the whole folder or nothing.
 

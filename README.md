@@ -55,7 +55,7 @@ A backup then fails with "error: the server is out of space", while `list`, `del
 
 The server gives deleted data's space back by rewriting all of its files. It begins within 10 seconds of a deletion's end, or of a restart, if the disk has under 800 MB free or has refused a backup. Its log says when that begins and ends. With more room, the files shrink only as the store merges them.
 - **The reserve.** Up to 350 MB of the disk is kept for deleting and rewriting, and the journal takes up to about 130 MB more.
-- **The time.** On one test machine, rewriting a full disk took up to 40 seconds for each 1,000 MB stored. Most of the space comes back near the end. A backup that needs it meanwhile waits for up to 50 minutes, and then fails, so on a large store you may have to run it again. With nothing to wait for, it's refused after 15 seconds.
+- **The time.** On one test machine, rewriting a full disk took about 30 seconds for each 1,000 MB stored, and could take over 50 when the machine was busy. Most of the space comes back near the end. A backup that needs it meanwhile waits for up to 50 minutes, and then fails, so on a large store you may have to run it again. With nothing to wait for, it's refused after 15 seconds.
 
 The space can't come back in these cases:
 - **Too little was freed.** The reserve grows and shrinks, and can take up the first few hundred MB. Delete more. A failed backup keeps what it sent for a day, so delete that upload too if you won't run it again.
