@@ -84,7 +84,7 @@ When the refusal appears, act soon. Backups and restores that meet no damage go 
 - Nothing is encrypted, so use it on a network that you trust, or through a tunnel.
 - A signed-in laptop can get any chunk that it can name or guess, so laptops that share a server must trust each other that far.
 - The server asks for any chunk that it doesn't have now, even one that it once had and reclaimed.
-- A snapshot stays until its owner deletes it.
+- A snapshot stays until its owner deletes it, and a laptop may have 10,000 backups.
 - A file's or folder's name may have 255 bytes. An `ADD` with a longer one gets `ERR bad_listing`. If a snapshot from an earlier server has one, restore it with `--except` of that path.
 - A restore is all or nothing, so names that differ only in case need a disk that tells them apart, or a restore each.
 - `versions` reads the file's list of chunks in each snapshot, which takes about 2 seconds for each TB that its rows add up to. So a year of a file over 15 GB takes more than 10 seconds, as can a path that would come just after it and isn't there.
