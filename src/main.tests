@@ -6,7 +6,7 @@ import sim
 import unix
 import server/scenarios {
   CommandResult, HostProcess, checkpoint, close, day, host, listen_at, main_host, move_clock,
-  power_loss, read_file, run_command, send_sigterm, set_disk_fault, start, wait, write_bytes,
+  power_loss, run_command, send_sigterm, set_disk_fault, start, wait, write_bytes,
 }
 import /share/chunk { ChunkId }
 import /share/listing
@@ -16,14 +16,16 @@ with scenarios
 
 fn token_of(owner: Str) -> Text { "0123456789abcdef-{owner}" }
 
-fn with_server(scenario: fn()) {
+fn as_strs(pieces: [Text]) -> List<Str> { pieces.map(piece => piece[..]) }
+
+fn server_settings() -> List<Text> {
   tokens = "TOKENS=ann:{token_of("ann")},bo:{token_of("bo")}"
-  scenarios.run(
-    main,
-    settings: ["--listen", "0.0.0.0:8090", "--data", "data", tokens],
-    other_programs: _ => client.main(),
-    scenario,
-  )
+  ["--listen", "0.0.0.0:8090", "--data", "data", tokens]
+}
+
+fn with_server(scenario: fn()) {
+  settings = server_settings()
+  scenarios.run(main, settings: as_strs(settings), other_programs: _ => client.main(), scenario)
 }
 
 // Sends text on the named connection, which stays open, and returns the reply.
@@ -561,7 +563,7 @@ test "when two snapshots are deleted at once, just one is credited with what the
 test "a restore whose snapshot is deleted partway through doesn't end with OK" {
   with_server(() => {
     pieces = ["a", "b", "c"].map(letter => letter.repeat(100_000))
-    id = back_up("ann", "ann", pieces.map(piece => piece[..]), pieces.map(piece => piece[..]))
+    id = back_up("ann", "ann", as_strs(pieces), as_strs(pieces))
     sign_in("slow", "ann")
     var reply = write_bytes("slow", "RESTORE {id}\n", 0s).bytes().utf8_lossy()
     wait(1s)  // The server sends until the connection is full.
@@ -828,8 +830,6 @@ fn freed_by(backups: [ModelBackup], ids: [Int]) -> Int {
   in_use(backups).join("").size - in_use(others).join("").size
 }
 
-fn as_strs(pieces: [Text]) -> List<Str> { pieces.map(piece => piece[..]) }
-
 // Takes an upload's next step: it sends what it owes, lists another file, or finishes.
 fn continue_upload(edit backup: ModelBackup, stored: [Text], edit rng: random.Rng) {
   connection = "upload {backup.id}"
@@ -913,10 +913,38 @@ test "two laptops' replies agree with a model, through deletions, expiries and p
 
 // ## The client
 
+fn command_line(owner: Str, command: Str, server_port: Int = 8090) -> Text {
+  "BACKUP_TOKEN={token_of(owner)} --server server:{server_port} {command}"
+}
+
 // Runs the client on the owner's own machine.
 fn run_client(owner: Str, command: Str) -> CommandResult {
-  arguments = "BACKUP_TOKEN={token_of(owner)} --server server:8090 {command}"
-  host(owner).run_command(arguments, program: "client")
+  host(owner).run_command(command_line(owner, command), program: "client")
+}
+
+fn start_client(owner: Str, command: Str, server_port: Int = 8090) -> HostProcess {
+  host(owner).start_command(command_line(owner, command, server_port), program: "client")
+}
+
+// Waits for a client that was started, which has to exit within this time.
+fn result_of(process: HostProcess, time_limit: Duration) -> CommandResult {
+  exit_code = process.wait_for_exit(time_limit) else panic("the client hung")
+  CommandResult { exit_code, stdout: process.stdout(), stderr: process.stderr() }
+}
+
+// Starts Ann's client against a server that the test plays, on the connection "impostor". Returns
+// the client once it has signed in and sent this request.
+fn start_with_impostor(command: Str, request: Str) -> HostProcess {
+  listen_at("impostor", 9000)
+  process = start_client("ann", command, server_port: 9000)
+  expect send("impostor", "") == "LOGIN {token_of("ann")}\n"
+  expect send("impostor", "OK\n") == request
+  process
+}
+
+// Returns the id of the snapshot that a backup made.
+fn snapshot_id(backup: CommandResult) -> Int {
+  backup.stdout.trim_prefix("snapshot ").cut(':').0.to_int() else panic("it made no snapshot")
 }
 
 test "a second laptop sends only what the first didn't have" {
@@ -1118,12 +1146,7 @@ test "a file that's half old and half new isn't passed as good because it kept i
 fn back_up_slowly(paths: [Text], delay: Duration) -> CommandResult {
   host("ann").set_disk_fault(:stalled("home/{paths[0]}"))
   (result, _) = tasks.all(
-    () => {
-      command = "BACKUP_TOKEN={token_of("ann")} --server server:8090 backup home home"
-      client_process = host("ann").start_command(command, program: "client")
-      exit_code = client_process.wait_for_exit(day) else panic("the client hung")
-      CommandResult { exit_code, stdout: client_process.stdout(), stderr: client_process.stderr() }
-    },
+    () => result_of(start_client("ann", "backup home home"), day),
     () => {
       for path in paths {
         host("ann").set_disk_fault(:stalled("home/{path}"))
@@ -1174,8 +1197,7 @@ fn restore_slowly(delay: Duration) -> (Int?, Text) {
   laptop = host("ann")
   laptop.write_file("usb/other", "")
   laptop.set_disk_fault(:stalled("usb"))
-  command = "BACKUP_TOKEN={token_of("ann")} --server server:8090 restore 1 --into usb/copy"
-  client_process = laptop.start_command(command, program: "client")
+  client_process = start_client("ann", "restore 1 --into usb/copy")
   wait(delay)
   expect client_process.exit_code() is none
   laptop.set_disk_fault(:ok)
@@ -1207,7 +1229,7 @@ fn cut_short_warning(path: Str, kept: Int) -> Text {
 
 // Restores the snapshot that this backup of Ann's made, and returns its folder.
 fn restore_from(backup: CommandResult) -> Text {
-  id = backup.stdout.trim_prefix("snapshot ").cut(':').0
+  id = snapshot_id(backup)
   expect run_client("ann", "restore {id} --into copy{id}").exit_code == 0
   "copy{id}"
 }
@@ -1243,11 +1265,7 @@ test "a connection that's lost or refused in the middle of a file isn't blamed o
     for number in 0..998 { host("ann").write_file("home/{number}", "") }
     host("ann").write_file("home/m", noise(1, 400_000))
 
-    listen_at("impostor", 9000)
-    command = "BACKUP_TOKEN=x --server server:9000 backup home home"
-    client_process = host("ann").start_command(command, program: "client")
-    expect send("impostor", "") == "LOGIN x\n"
-    expect send("impostor", "OK\n") == "BEGIN home\n"
+    backup = start_with_impostor("backup home home", "BEGIN home\n")
     expect send("impostor", "OK 1\n").contains(" m\nCHUNK ")
     (reply, message) = each(
       ("", "the connection to the server was lost"),
@@ -1256,8 +1274,7 @@ test "a connection that's lost or refused in the middle of a file isn't blamed o
     _ = send("impostor", reply)
     close("impostor")
 
-    expect client_process.wait_for_exit(1m) == 1
-    expect (client_process.stdout(), client_process.stderr()) == ("", "error: {message}\n")
+    expect result_of(backup, 1m) == failed_with(message)
   })
 }
 
@@ -1508,11 +1525,7 @@ test "a restore that's refused because another is under way doesn't pass for one
     expect run_client("ann", "backup home home").exit_code == 0
 
     // The first restore waits for a server that has stopped answering.
-    listen_at("impostor", 9000)
-    command = "BACKUP_TOKEN=x --server server:9000 restore 1 --into copy"
-    _ = host("ann").start_command(command, program: "client")
-    expect send("impostor", "") == "LOGIN x\n"
-    expect send("impostor", "OK\n") == "PICK 1 0\n"
+    _ = start_with_impostor("restore 1 --into copy", "PICK 1 0\n")
 
     result = run_client("ann", "restore 1 --into copy")
     expect (result.exit_code, result.stderr) == (1, "error: \"copy\": it's busy\n")
@@ -1534,21 +1547,14 @@ test "the client restores nothing from a reply that's damaged or cut short" {
       (whole, false),
     )
 
-    listen_at("impostor", 9000)
-    command = "BACKUP_TOKEN=x --server 127.0.0.1:9000 restore 1 --into copy"
-    (result, _) = tasks.all(
-      () => run_command(command, program: "client"),
-      () => {
-        expect send("impostor", "") == "LOGIN x\n"
-        expect send("impostor", "OK\n") == "PICK 1 0\n"
-        _ = send("impostor", reply)
-        close("impostor")
-      },
-    )
+    restore = start_with_impostor("restore 1 --into copy", "PICK 1 0\n")
+    _ = send("impostor", reply)
+    close("impostor")
+    result = result_of(restore, 1m)
     expect result.exit_code == if is_good { 0 } else { 1 }
     expect result.stderr.starts_with("client: a is damaged on the server\nerror: ")
       == (reply.contains("rod") or reply.contains("DAMAGED"))
-    expect read_file("copy/a") == if is_good { "red" } else { none }
+    expect host("ann").read_file("copy/a") == if is_good { "red" } else { none }
   })
 }
 
@@ -1725,7 +1731,7 @@ test "a damaged chunk costs only its file, which a restore names" {
     expect run_client("ann", "files 1") == printed(monday_files)
     for options in ["", "--only video", "--except docs"] {
       expect run_client("ann", "restore 1 {options} --into r") == refused_for_file("video")
-      expect host("ann").run_function(() => io.list_names(".")) == ["home", "whole"]
+      expect names_in(".") == ["home", "whole"]
     }
 
     expect restore_into("r", "1 --except video") == whole[..6]
@@ -1968,23 +1974,18 @@ test "a snapshot that's deleted during VERSIONS is left out, and takes no number
 
 test "files and versions fail if their reply is cut short" {
   with_server(() => {
-    (command, reply, stdout) = each(
-      ("files 1", "FILE 644 a\n", ""),
-      ("files 1", "FILE 644 a\nSIZE 1", ""),
-      ("files 1", "FILE 644 a\nSIZE 12\n", "file 644 12 a\n"),
-      ("versions a", "OK 2\n1 2027-03-01T09:00:00Z 3 1 mon\n", ""),
+    (command, request, reply, stdout) = each(
+      ("files 1", "FILES 1 0\n", "FILE 644 a\n", ""),
+      ("files 1", "FILES 1 0\n", "FILE 644 a\nSIZE 1", ""),
+      ("files 1", "FILES 1 0\n", "FILE 644 a\nSIZE 12\n", "file 644 12 a\n"),
+      ("versions a", "VERSIONS\na\n", "OK 2\n1 2027-03-01T09:00:00Z 3 1 mon\n", ""),
     )
 
-    listen_at("impostor", 9000)
-    arguments = "BACKUP_TOKEN=x --server server:9000 {command}"
-    client_process = host("ann").start_command(arguments, program: "client")
-    expect send("impostor", "") == "LOGIN x\n"
-    _ = send("impostor", "OK\n")
+    client_process = start_with_impostor(command, request)
     _ = send("impostor", reply)
     close("impostor")
-    expect client_process.wait_for_exit(1m) == 1
-    expect (client_process.stdout(), client_process.stderr())
-      == (stdout, "error: the connection to the server was lost\n")
+    expect result_of(client_process, 1m)
+      == CommandResult { ..failed_with("the connection to the server was lost"), stdout }
   })
 }
 
@@ -2311,11 +2312,7 @@ test "delete takes 1,000 different ids, however often they're repeated" {
 
 test "delete waits for as long as the server says WAIT, and prints no total if it's cut short" {
   with_server(() => {
-    listen_at("impostor", 9000)
-    command = "BACKUP_TOKEN=x --server server:9000 delete 1 2"
-    client_process = host("ann").start_command(command, program: "client")
-    expect send("impostor", "") == "LOGIN x\n"
-    expect send("impostor", "OK\n") == "CLEAR 2\n1\n2\n"
+    client_process = start_with_impostor("delete 1 2", "CLEAR 2\n1\n2\n")
     for _ in 0..3 {
       wait(50m)
       _ = send("impostor", "WAIT\n")
@@ -2330,11 +2327,6 @@ test "delete waits for as long as the server says WAIT, and prints no total if i
 }
 
 // ## A stopped delete
-
-fn start_client(owner: Str, command: Str) -> HostProcess {
-  arguments = "BACKUP_TOKEN={token_of(owner)} --server server:8090 {command}"
-  host(owner).start_command(arguments, program: "client")
-}
 
 // Makes a snapshot of this many pages, each of which takes a change to reclaim.
 fn back_up_long(connection: Str, pages: Size) {
@@ -2412,12 +2404,10 @@ fn expect_no_waste() {
 // Waits for a backup, for as long as its client does. Returns the snapshot's id, or none if the
 // server is out of space, which it mustn't be while it could give some back.
 fn outcome_of(backup: HostProcess) -> Int? {
-  exit_code = backup.wait_for_exit(2h)
-  if exit_code == 0 {
-    return backup.stdout().trim_prefix("snapshot ").cut(':').0.to_int()
-  }
+  result = result_of(backup, 2h)
+  if result.exit_code == 0 { return snapshot_id(result) }
 
-  expect (exit_code, backup.stderr()) == (1, "error: the server is out of space\n")
+  expect result == failed_with("the server is out of space")
   expect_no_waste()
   none
 }
@@ -2697,11 +2687,7 @@ fn names_in(folder: Path) -> List<Text> { host("ann").run_function(() => io.list
 test "a restore that's stopped while its server is silent leaves nothing" {
   with_server(() => {
     host("ann").write_file("src/f", "mine")
-    listen_at("impostor", 9000)
-    command = "BACKUP_TOKEN=x --server server:9000 restore 1 --into src/back"
-    restore = host("ann").start_command(command, program: "client")
-    expect send("impostor", "") == "LOGIN x\n"
-    expect send("impostor", "OK\n") == "PICK 1 0\n"
+    restore = start_with_impostor("restore 1 --into src/back", "PICK 1 0\n")
     _ = send(
       "impostor",
       restored_file("a", ["red"]) + each("", "FILE 6", chunk_line("blue") + "bl"),
@@ -2860,11 +2846,11 @@ fn save_long_name() -> u8 {
 }
 
 test "a snapshot that already has a name that's too long can be listed, used and deleted" {
-  tokens = "TOKENS=ann:{token_of("ann")}"
+  settings = server_settings()
   scenarios.run(
     main,
     autostart: false,
-    settings: ["--listen", "0.0.0.0:8090", "--data", "data", tokens],
+    settings: as_strs(settings),
     other_programs: name => if name == "client" {
       client.main()
     } else {
