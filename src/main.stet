@@ -43,7 +43,7 @@ fn serve(address: net.Address, tokens: config.Tokens, folder: io.Folder) {
   if not has_listened { tasks.quit(1) }
 }
 
-fn main() {
+pub fn main() {
   system.private_file_modes()  // so that this machine's other users can't read what it saves
   options = cli.read<Options>("server")
   tokens = config.tokens_from_env("TOKENS")

@@ -5,94 +5,22 @@ import random
 import sim
 import unix
 import server/scenarios {
-  CommandResult, HostProcess, checkpoint, close, day, host, listen_at, main_host, move_clock,
-  power_loss, run_command, send_sigterm, set_disk_fault, start, wait, write_bytes,
+  CommandResult, HostProcess, checkpoint, close, day, host, main_host, move_clock, power_loss,
+  run_command, send_sigterm, set_disk_fault, start, wait, write_bytes,
 }
-import /share/chunk { ChunkId }
 import /share/listing
 import ./client/main as client
+import ./tests/helpers/laptop {
+  failed_with, listed, names_in, printed, restore_from, restore_into, result_of, run_client,
+  set_mode, snapshot_id, start_client, start_with_impostor, tree_at,
+}
+import ./tests/helpers/wire {
+  add_file, as_strs, ask_about, back_up, back_up_pages, begin, chunk_line, expect_refusal,
+  expect_restore, list, need, noise, restored_file, send, server_settings, sign_in, token_of,
+  with_ids, with_server,
+}
 
 with scenarios
-
-fn token_of(owner: Str) -> Text { "0123456789abcdef-{owner}" }
-
-fn as_strs(pieces: [Text]) -> List<Str> { pieces.map(piece => piece[..]) }
-
-fn server_settings() -> List<Text> {
-  tokens = "TOKENS=ann:{token_of("ann")},bo:{token_of("bo")}"
-  ["--listen", "0.0.0.0:8090", "--data", "data", tokens]
-}
-
-fn with_server(scenario: fn()) {
-  settings = server_settings()
-  scenarios.run(main, settings: as_strs(settings), other_programs: _ => client.main(), scenario)
-}
-
-// Sends text on the named connection, which stays open, and returns the reply.
-fn send(connection: Str, text: Str) -> Text {
-  write_bytes(connection, text, 30s).bytes().utf8_lossy()
-}
-
-// Opens a new connection that has this name, and signs in.
-fn sign_in(connection: Str, owner: Str) {
-  expect send(connection, "LOGIN {token_of(owner)}\n") == "OK\n"
-}
-
-// Expects the text to get this refusal and nothing else, and the connection to be closed.
-fn expect_refusal(connection: Str, text: Str, refusal: Str) {
-  reply = write_bytes(connection, text, 30s)
-  expect reply.bytes().utf8_lossy() == "ERR {refusal}\n"
-  expect reply.is_closed()
-}
-
-fn chunk_line(piece: Str) -> Text { "CHUNK {ChunkId.of(piece).text()}\n" }
-
-// The request that lists one file, made of these pieces.
-fn add_file(path: Str, pieces: [Str]) -> Text {
-  "ADD {1 + pieces.size}\nFILE 644 {path}\n" + pieces.map(piece => chunk_line(piece)).join("")
-}
-
-// The server's request for these pieces. If it needs none, the page is done at once.
-fn need(pieces: [Str]) -> Text {
-  if pieces.is_empty() { return "NEED 0\nOK\n" }
-  "NEED {pieces.size}\n" + pieces.map(piece => chunk_line(piece)).join("")
-}
-
-// Signs in on a new connection, opens an upload, and returns its id.
-fn begin(connection: Str, owner: Str) -> Int {
-  sign_in(connection, owner)
-  send(connection, "BEGIN home\n").trim_prefix("OK ").trim_end().to_int() else panic("no id")
-}
-
-// Makes a snapshot of one file, and expects to be asked for just the pieces in `unknown`.
-fn back_up(connection: Str, owner: Str, pieces: [Str], unknown: [Str]) -> Int {
-  id = begin(connection, owner)
-  expect send(connection, add_file("a", pieces)) == need(unknown)
-  if not unknown.is_empty() { expect send(connection, unknown.join("")) == "OK\n" }
-  expect send(connection, "FINISH\n") == "OK\n"
-  id
-}
-
-// How a restore sends one file, made of these pieces.
-fn restored_file(path: Str, pieces: [Str]) -> Text {
-  "FILE 644 {path}\n" + pieces.map(piece => chunk_line(piece) + piece).join("")
-}
-
-// Expects a snapshot that `back_up` made to come back as these pieces.
-fn expect_restore(connection: Str, id: Int, pieces: [Str]) {
-  expect send(connection, "RESTORE {id}\n") == restored_file("a", pieces) + "OK\n"
-}
-
-// Returns the bytes that the server stores, and "ID KIND SIZE FREES" for each of the owner's
-// backups.
-fn list(connection: Str) -> (Int, List<Text>) {
-  reply = send(connection, "LIST\n")
-  rows = reply.lines().map(line => line.split(' ').list())
-  ["OK", count, stored] = rows[0] else panic("LIST was refused")
-  expect count.to_int() == rows.size - 1
-  backups = rows[1..].map(words => "{words[0]} {words[1]} {words[3]} {words[4]}")
-  (stored.to_int() else panic("no total"), backups)
-}
 
 // ## Connections
 
@@ -264,16 +192,6 @@ test "a restore that isn't being read doesn't hold up a shutdown" {
 }
 
 // ## Looking into a snapshot
-
-// Makes a snapshot from these pages of entries, whose chunks the server has to have already.
-fn back_up_pages(connection: Str, pages: [Text]) {
-  expect send(connection, "BEGIN home\n").starts_with("OK ")
-  for page in pages {
-    expect send(connection, "ADD {page.lines().size}\n{page}") == need([])
-  }
-
-  expect send(connection, "FINISH\n") == "OK\n"
-}
 
 test "FILES gives the chosen entries, and adds up a file's chunks across pages" {
   with_server(() => {
@@ -624,12 +542,6 @@ test "a full disk refuses an upload, but not a restore" {
 
 // ## A damaged store
 
-// Text that doesn't compress, so that it can be found in the store's files.
-fn noise(seed: Int, size: Size) -> Text {
-  var rng = random.new(seed)
-  List.filled_by(size, _ => u8(48 + rng.below(75))).utf8_lossy()
-}
-
 // Has the store rewrite its files, as it does each month, and then forget what it has in memory.
 fn move_rows_to_files() {
   move_clock(day * 31)
@@ -913,40 +825,6 @@ test "two laptops' replies agree with a model, through deletions, expiries and p
 
 // ## The client
 
-fn command_line(owner: Str, command: Str, server_port: Int = 8090) -> Text {
-  "BACKUP_TOKEN={token_of(owner)} --server server:{server_port} {command}"
-}
-
-// Runs the client on the owner's own machine.
-fn run_client(owner: Str, command: Str) -> CommandResult {
-  host(owner).run_command(command_line(owner, command), program: "client")
-}
-
-fn start_client(owner: Str, command: Str, server_port: Int = 8090) -> HostProcess {
-  host(owner).start_command(command_line(owner, command, server_port), program: "client")
-}
-
-// Waits for a client that was started, which has to exit within this time.
-fn result_of(process: HostProcess, time_limit: Duration) -> CommandResult {
-  exit_code = process.wait_for_exit(time_limit) else panic("the client hung")
-  CommandResult { exit_code, stdout: process.stdout(), stderr: process.stderr() }
-}
-
-// Starts Ann's client against a server that the test plays, on the connection "impostor". Returns
-// the client once it has signed in and sent this request.
-fn start_with_impostor(command: Str, request: Str) -> HostProcess {
-  listen_at("impostor", 9000)
-  process = start_client("ann", command, server_port: 9000)
-  expect send("impostor", "") == "LOGIN {token_of("ann")}\n"
-  expect send("impostor", "OK\n") == request
-  process
-}
-
-// Returns the id of the snapshot that a backup made.
-fn snapshot_id(backup: CommandResult) -> Int {
-  backup.stdout.trim_prefix("snapshot ").cut(':').0.to_int() else panic("it made no snapshot")
-}
-
 test "a second laptop sends only what the first didn't have" {
   with_server(() => {
     host("ann").write_file("home/a.txt", "shared")
@@ -1227,13 +1105,6 @@ fn cut_short_warning(path: Str, kept: Int) -> Text {
   "client: {path} couldn't be read to its end, so only its first {kept} bytes are kept\n"
 }
 
-// Restores the snapshot that this backup of Ann's made, and returns its folder.
-fn restore_from(backup: CommandResult) -> Text {
-  id = snapshot_id(backup)
-  expect run_client("ann", "restore {id} --into copy{id}").exit_code == 0
-  "copy{id}"
-}
-
 test "a bad sector costs only the rest of its file" {
   with_server(() => {
     (laptop, contents) = (host("ann"), noise(1, 400_000))
@@ -1405,17 +1276,6 @@ fn odd_name(edit rng: random.Rng) -> Text {
   stem + endings[rng.below(endings.size)]
 }
 
-// Returns each path below a folder on Ann's laptop, with the contents if it's a file.
-fn tree_at(folder: Path) -> List<(Text, Text?)> {
-  host("ann").run_function(() => {
-    top = io.Folder.open_to_read(folder)
-    paths = top.walk("", _ => true).map(entry => entry.name).sorted()
-    paths.map(
-      path => (path, if top.stat(path)?.kind == :file { top.read_text(path) } else { none })
-    )
-  })
-}
-
 test "a tree comes back exactly as it was, whatever its names" {
   with_server(() => {
     var rng = random.new(each(0..4)), folders: List<Text> = [""], paths = Set<Text>()
@@ -1438,10 +1298,6 @@ test "a tree comes back exactly as it was, whatever its names" {
     expect tree_at("copy").size == paths.size
     expect tree_at("copy") == tree_at("home")
   })
-}
-
-fn set_mode(path: Path, mode: Int) {
-  host("ann").run_function(() => file_details.chmod(path, mode))
 }
 
 fn mode_of(path: Path) -> Int {
@@ -1560,14 +1416,6 @@ test "the client restores nothing from a reply that's damaged or cut short" {
 
 // ## Getting one file back
 
-fn printed(lines: [Text]) -> CommandResult {
-  CommandResult { stdout: lines.map(line => "{line}\n").join("") }
-}
-
-fn failed_with(message: Str) -> CommandResult {
-  CommandResult { exit_code: 1, stderr: "error: {message}\n" }
-}
-
 fn video() -> Text { noise(7, 200_000) }
 
 // Makes Ann's snapshots 1, 2, 4 and 5, Bo's snapshot 3, and Ann's unfinished upload 6.
@@ -1660,18 +1508,6 @@ test "a bad path is a usage error, before the server is asked" {
     ] {
       expect run_client("ann", command).exit_code == 2
     }
-  })
-}
-
-// Restores into a new folder of Ann's, and returns "PATH MODE CONTENTS" for everything in it.
-fn restore_into(folder: Path, arguments: Str) -> List<Text> {
-  expect run_client("ann", "restore {arguments} --into {folder.display()}") == CommandResult {}
-  tree_at(folder).map(((path, contents)) => {
-    metadata = host("ann").run_function(() => {
-      file_details.metadata_in(io.Folder.open_to_read(folder), path)
-    })
-
-    "{path} {(metadata else panic("it was just listed")).mode.to_radix(8, 3)} {contents else "-"}"
   })
 }
 
@@ -1991,17 +1827,6 @@ test "files and versions fail if their reply is cut short" {
 
 // ## Deleting several backups
 
-fn with_ids(word: Str, ids: [Int]) -> Text {
-  "{word} {ids.size}\n" + ids.map(id => "{id}\n").join("")
-}
-
-// Sends a request about these backups, and returns the reply without its WAIT lines.
-fn ask_about(connection: Str, word: Str, ids: [Int]) -> Text {
-  var reply = send(connection, with_ids(word, ids))
-  while reply.ends_with("WAIT\n") { reply = send(connection, "") }
-  reply.replace("WAIT\n", "")
-}
-
 // Makes Ann's snapshots 1 to 3 and Bo's 4. The sizes show which pieces a total counted.
 fn back_up_overlapping() {
   _ = back_up("first", "ann", ["a", "bb", "a", "dddddddd"], unknown: ["a", "bb", "dddddddd"])
@@ -2191,13 +2016,6 @@ fn back_up_a_month() {
   expect begin("upload", "ann") == 6
   expect send("upload", add_file("own", [unfinished]) + unfinished) == need([unfinished]) + "OK\n"
   close("upload")
-}
-
-// Returns the ids in Ann's list, and the bytes that it says the server stores.
-fn listed() -> (Text, Text) {
-  result = run_client("ann", "list")
-  rows = result.stdout.lines().map(line => line.words().list())
-  (rows[1..rows.size - 1].map(row => row[0]).join(" "), rows[rows.size - 1][3])
 }
 
 fn expect_day_restores(owner: Str, id: Int) {
@@ -2681,8 +2499,6 @@ test "a disk that's slow while folders are checked doesn't make the client skip 
 }
 
 // ## A stopped restore
-
-fn names_in(folder: Path) -> List<Text> { host("ann").run_function(() => io.list_names(folder)) }
 
 test "a restore that's stopped while its server is silent leaves nothing" {
   with_server(() => {
