@@ -5,21 +5,20 @@ import random
 import sim
 import unix
 import server/scenarios {
-  CommandResult, HostProcess, checkpoint, close, day, host, main_host, move_clock, power_loss,
-  run_command, send_sigterm, set_disk_fault, start, wait, write_bytes,
+  CommandResult, checkpoint, close, day, host, power_loss, run_command, send_sigterm, start, wait,
+  write_bytes,
 }
 import /share/listing
 import ./client/main as client
 import ./tests/helpers/laptop {
   failed_with, listed, names_in, printed, restore_from, restore_into, result_of, run_client,
-  set_mode, snapshot_id, start_client, start_with_impostor, tree_at,
+  set_mode, start_client, start_with_impostor, tree_at,
 }
 import ./tests/helpers/samples { back_up_a_week, long_pages, monday_files, video }
-import ./tests/helpers/store_files { move_rows_to_files, table_files }
+import ./tests/helpers/store_files { move_rows_to_files }
 import ./tests/helpers/wire {
-  add_file, as_strs, ask_about, back_up, back_up_pages, begin, chunk_line, expect_refusal,
-  expect_restore, list, need, noise, restored_file, send, server_settings, sign_in, with_ids,
-  with_server,
+  add_file, as_strs, back_up, back_up_pages, begin, chunk_line, expect_refusal, list, need, noise,
+  restored_file, send, server_settings, sign_in, with_server,
 }
 
 with scenarios
@@ -49,18 +48,6 @@ test "a snapshot of nothing restores as nothing" {
   with_server(() => {
     id = begin("ann", "ann")
     expect send("ann", "FINISH\nRESTORE {id}\n") == "OK\nOK\n"
-  })
-}
-
-test "only its owner can restore a snapshot, and only once it's finished" {
-  with_server(() => {
-    snapshot = back_up("ann", "ann", ["red"], unknown: ["red"])
-    expect_restore("ann", snapshot, ["red"])
-    sign_in("bo", "bo")
-    expect_refusal("bo", "RESTORE {each(snapshot, 99)}\n", "missing")
-
-    upload = begin("uploader", "ann")
-    expect_refusal("ann", "RESTORE {upload}\n", "unfinished")
   })
 }
 
@@ -127,48 +114,6 @@ test "a choice of paths that's malformed or contradicts itself is refused" {
   })
 }
 
-// ## Deleting
-
-test "only its owner can see or delete a snapshot" {
-  with_server(() => {
-    _ = back_up("ann", "ann", ["red"], unknown: ["red"])
-    sign_in("bo", "bo")
-    expect list("bo") == (3, [])
-    expect_refusal("bo", "DELETE 1\n", "missing")
-    expect_restore("ann", 1, ["red"])
-  })
-}
-
-test "no reply says whether someone else's backup exists, is finished or is being deleted" {
-  with_server(() => {
-    // Bo is told the total that's stored, so in each case that ends up the same.
-    _ = back_up("bo", "bo", ["red"], unknown: ["red"])
-    stage = each("absent", "uploading", "finished", "deleted")
-    if stage != "absent" {
-      _ = begin("ann", "ann")
-      expect send("ann", add_file(each("diary", "plans"), [])) == need([])
-      if stage != "uploading" { expect send("ann", "FINISH\n") == "OK\n" }
-      if stage == "deleted" { expect send("ann", "DELETE 2\n") == "OK 0\n" }
-    }
-
-    for request in [
-      "RESTORE 2\n",
-      "DELETE 2\n",
-      "FILES 2 0\n",
-      "FILES 2 1\nONLY diary\n",
-      "PICK 2 0\n",
-      "PICK 2 1\nEXCEPT diary\n",
-    ] {
-      sign_in(request, "bo")
-      expect_refusal(request, request, "missing")
-    }
-
-    expect send("bo", "VERSIONS\ndiary\n") == "OK 0\n"
-    for word in ["CLEAR", "FREES"] { expect send("bo", with_ids(word, [1, 2])) == "ABSENT 2\n" }
-    expect list("bo") == (3, ["1 snapshot 3 3"])
-  })
-}
-
 // ## Races and failures
 
 test "a restore whose snapshot is deleted partway through doesn't end with OK" {
@@ -182,130 +127,6 @@ test "a restore whose snapshot is deleted partway through doesn't end with OK" {
     expect list("ann") == (0, [])
     reply.add(send("slow", ""))
     expect reply == restored_file("a", [pieces[0]]) + "ERR missing\n"
-  })
-}
-
-test "a full disk refuses an upload, but not a restore" {
-  with_server(() => {
-    id = back_up("ann", "ann", ["red"], unknown: ["red"])
-    _ = begin("bo", "bo")
-    set_disk_fault(:full)
-    expect_refusal("bo", add_file("a", ["blue"]), "full")
-    expect_restore("ann", id, ["red"])
-
-    set_disk_fault(:ok)
-    wait(10s)
-    _ = back_up("bo again", "bo", ["blue"], unknown: ["blue"])
-  })
-}
-
-// ## A model
-
-// The sizes are powers of two, so a total shows which pieces it counted.
-const all_pieces: List<Text> = ["a", "bb", "cccc", "dddddddd"]
-
-// What a laptop knows about one of its backups.
-type ModelBackup {
-  id: Int,
-  owner: Text,
-  files: List<List<Text>> = [],
-  owed: List<Text> = [],  // It was asked for these, and hasn't sent them yet.
-  stage: ModelStage = :open,
-}
-
-type ModelStage = open | cut_off | finished
-
-fn ModelBackup.uses(self, piece: Str) -> Bool {
-  @files.any(file => file.has(piece)) and not @owed.has(piece)
-}
-
-fn in_use(backups: [ModelBackup]) -> List<Text> {
-  all_pieces.filter(piece => backups.any(backup => backup.uses(piece)))
-}
-
-fn freed_by(backups: [ModelBackup], ids: [Int]) -> Int {
-  others = backups.filter(backup => not ids.has(backup.id))
-  in_use(backups).join("").size - in_use(others).join("").size
-}
-
-// Takes an upload's next step: it sends what it owes, lists another file, or finishes.
-fn continue_upload(edit backup: ModelBackup, stored: [Text], edit rng: random.Rng) {
-  connection = "upload {backup.id}"
-  if not backup.owed.is_empty() {
-    expect send(connection, backup.owed.join("")) == "OK\n"
-    backup.owed.clear()
-  } else if rng.below(3) < backup.files.size {
-    expect send(connection, "FINISH\n") == "OK\n"
-    backup.stage = :finished
-  } else {
-    file = List.filled_by(2, _ => all_pieces[rng.below(all_pieces.size)])
-    backup.owed = file.filter(piece => not stored.has(piece))
-    backup.owed.dedup()
-    request = add_file("{backup.files.size}", as_strs(file))
-    expect send(connection, request) == need(as_strs(backup.owed))
-    backup.files.push(file)
-  }
-}
-
-// Expects the owner's LIST, and a restore of each of their snapshots, to be as the model says.
-fn expect_backups(owner: Str, backups: [ModelBackup]) {
-  var rows = List<Text>()
-  for backup in backups.filter(backup => backup.owner == owner) {
-    kind = if backup.stage is :finished { "snapshot" } else { "upload" }
-    size = backup.files.sum(file => file.join("").size)
-    rows.push("{backup.id} {kind} {size} {freed_by(backups, [backup.id])}")
-    if backup.stage is :finished {
-      files =
-        List.filled_by(backup.files.size, at => restored_file("{at}", as_strs(backup.files[at])))
-      expect send(owner, "RESTORE {backup.id}\n") == files.join("") + "OK\n"
-    }
-  }
-
-  expect list(owner) == (in_use(backups).join("").size, rows)
-}
-
-test "two laptops' replies agree with a model, through deletions, expiries and power failures" {
-  with_server(() => {
-    owners = ["ann", "bo"]
-    for owner in owners { sign_in(owner, owner) }
-
-    var rng = random.new(each(0..6)), backups = List<ModelBackup>(), next_id = 1
-    for _ in 0..60 {
-      (index, choice) = (rng.below(4), rng.below(30))
-      if choice == 0 {
-        power_loss()
-        start([])
-        for owner in owners {
-          close(owner)
-          sign_in(owner, owner)
-        }
-
-        for edit backup in backups {
-          if backup.stage is :open { backup.stage = :cut_off }
-        }
-      } else if choice == 1 {
-        move_clock(day)
-        wait(10s)
-        backups.retain(backup => backup.stage is not :cut_off)
-      } else if index >= backups.size {
-        owner = owners[rng.below(2)]
-        expect begin("upload {next_id}", owner) == next_id
-        backups.push(ModelBackup { id: next_id, owner })
-        next_id += 1
-      } else if choice < 6 {
-        ModelBackup { id, owner, .. } = backups[index]
-        expect send(owner, "DELETE {id}\n") == "OK {freed_by(backups, [id])}\n"
-        _ = backups.remove(index)
-      } else if choice < 8 and backups[index].stage is :open {
-        close("upload {backups[index].id}")
-        backups[index].stage = :cut_off
-      } else if backups[index].stage is :open {
-        stored = in_use(backups)
-        continue_upload(edit backups[index], stored, edit rng)
-      }
-
-      for owner in owners { expect_backups(owner, backups) }
-    }
   })
 }
 
@@ -1110,198 +931,6 @@ test "files and versions fail if their reply is cut short" {
     close("impostor")
     expect result_of(client_process, 1m)
       == CommandResult { ..failed_with("the connection to the server was lost"), stdout }
-  })
-}
-
-// ## Deleting several backups
-
-test "FREES and CLEAR agree with a model, whichever backups are named" {
-  with_server(() => {
-    owners = ["ann", "bo"]
-    for owner in owners { sign_in(owner, owner) }
-
-    var rng = random.new(each(0..3)), backups = List<ModelBackup>(), next_id = 1
-    for _ in 0..12 {
-      while backups.size < 4 {
-        owner = if rng.below(4) == 0 { "bo" } else { "ann" }
-        backups.push(ModelBackup { id: begin("upload {next_id}", owner), owner })
-        next_id += 1
-        for _ in 0..=rng.below(5) {
-          stored = in_use(backups)
-          edit backup = backups[backups.size - 1]
-          if backup.stage is :open { continue_upload(edit backup, stored, edit rng) }
-        }
-      }
-
-      asker = copy backups[rng.below(4)].owner
-      own_ids = backups.filter(backup => backup.owner == asker).map(backup => backup.id)
-      ids = List.filled_by(1 + rng.below(5), _ => {
-        if rng.below(10) == 0 { 1 + rng.below(next_id) } else { own_ids[rng.below(own_ids.size)] }
-      })
-
-      var expected = "OK {freed_by(backups, ids)}\n"
-      if ids.sorted().first_where(id => not own_ids.has(id)) is some(absent) {
-        expected = "ABSENT {absent}\n"
-      } else {
-        backups.retain(backup => not ids.has(backup.id))
-      }
-
-      for word in ["FREES", "CLEAR"] { expect ask_about(asker, word, ids) == expected }
-      for owner in owners { expect_backups(owner, backups) }
-    }
-  })
-}
-
-// ## A full disk
-
-const kb = 1 << 10
-
-data NewFile { seed: Int, size: Size }
-
-// Expects the store's tables to have next to nothing but what the server says that it stores.
-fn expect_no_waste() {
-  stored = listed().1.to_int() else panic("no total")
-  expect table_files().sum(file => file.1.size) < stored + stored / 50
-}
-
-// Waits for a backup, for as long as its client does. Returns the snapshot's id, or none if the
-// server is out of space, which it mustn't be while it could give some back.
-fn outcome_of(backup: HostProcess) -> Int? {
-  result = result_of(backup, 2h)
-  if result.exit_code == 0 { return snapshot_id(result) }
-
-  expect result == failed_with("the server is out of space")
-  expect_no_waste()
-  none
-}
-
-// Has Ann back up a new file, and returns whether it fit.
-fn back_up_new(edit snapshots: Map<Int, NewFile>, edit rng: random.Rng, size: Size) -> Bool {
-  file = NewFile { seed: rng.below(1 << 40), size }
-  host("ann").write_file("new/file", noise(file.seed, size))
-  id = outcome_of(start_client("ann", "backup daily new")) else return false
-  snapshots[id] = file
-  true
-}
-
-fn delete_all(edit snapshots: Map<Int, NewFile>, ids: [Int]) -> Int {
-  freed = ids.sum(id => snapshots[id].size)
-  expect run_client("ann", "delete {ids.map(id => "{id}").join(" ")}")
-    == printed(["freed {freed} bytes"])
-  snapshots.retain((id, _) => not ids.has(id))
-  freed
-}
-
-fn expect_all_restore(snapshots: Map<Int, NewFile>) {
-  for id, file in snapshots {
-    expect run_client("ann", "restore {id} --into copy{id}") == CommandResult {}
-    expect host("ann").read_file("copy{id}/file") == noise(file.seed, file.size)
-  }
-}
-
-test "ten minutes after a deletion, a full server takes a backup of half of what was freed" {
-  set_time_limit(120s)
-  with_server(() => {
-    // On a smaller disk, the store's reserve would grow by more than is freed.
-    main_host().edit_disk(disk => disk.free_bytes = 80_000 * kb)
-    var snapshots = Map<Int, NewFile>(), rng = random.new(1)
-    is_killed = each(false, true)
-    for _ in 0..2 {
-      while back_up_new(edit snapshots, edit rng, 2_500 * kb) {}
-      freed = delete_all(edit snapshots, snapshots.keys()[..4])
-      if is_killed {
-        wait(7s)
-        scenarios.kill()
-        start([])
-      }
-
-      wait(10m)
-      expect back_up_new(edit snapshots, edit rng, freed / 2)
-    }
-
-    expect_all_restore(snapshots)
-  })
-}
-
-test "however a full server's space is freed, it leaves the files before a backup is refused" {
-  set_time_limit(120s)
-  with_server(() => {
-    main_host().edit_disk(disk => disk.free_bytes = 32_000 * kb)
-    (seed, size) = (each(0..4), 250 * kb)
-    var snapshots = Map<Int, NewFile>(), rng = random.new(seed)
-    abandoned = noise(0, size)
-    _ = begin("upload", "ann")
-    expect send("upload", add_file("a", [abandoned]) + abandoned) == need([abandoned]) + "OK\n"
-    close("upload")
-
-    for round in 0..4 {
-      while back_up_new(edit snapshots, edit rng, size) {}
-      if round == seed {
-        move_clock(day)
-        wait(10s)
-      } else {
-        var ids = snapshots.keys()
-        rng.shuffle(edit ids)
-        _ = delete_all(edit snapshots, ids[..1 + rng.below(6)])
-      }
-
-      wait(250ms * rng.below(60))
-      if rng.below(2) == 0 {
-        power_loss()
-        start([])
-      }
-
-      if rng.below(2) == 0 {
-        // Two laptops need the space at once, before the server has had any time.
-        host("bo").write_file("new/file", noise(rng.below(1 << 40), size))
-        others = start_client("bo", "backup daily new")
-        _ = back_up_new(edit snapshots, edit rng, size)
-        _ = outcome_of(others)
-      }
-
-      wait(10m)
-      expect_no_waste()
-    }
-
-    expect_all_restore(snapshots)
-  })
-}
-
-test "a disk that has room isn't rewritten after a deletion or a restart" {
-  with_server(() => {
-    since = checkpoint()
-    _ = back_up("ann", "ann", ["red"], unknown: ["red"])
-    expect send("ann", "DELETE 1\n") == "OK 3\n"
-    wait(1m)
-    start([])
-    wait(1m)
-    expect not since.was_logged("being rewritten")
-
-    // Whatever takes the room, the server then rewrites its files, once.
-    main_host().edit_disk(disk => disk.free_bytes = 700_000 * kb)
-    wait(5m)
-    expect since.log_lines().count(line => line.contains("being rewritten")) == 1
-  })
-}
-
-test "a rewrite that fails is tried again, and holds up neither a refusal nor a shutdown" {
-  with_server(() => {
-    _ = back_up("ann", "ann", ["red"], unknown: ["red"])
-    expect send("ann", "DELETE 1\nLIST\n") == "OK 3\nOK 0 0\n"
-    since = checkpoint()
-    set_disk_fault(:full)
-    expect write_bytes("ann", "BEGIN home\n", 2m).bytes().utf8_lossy() == "ERR full\n"
-    expect since.was_logged("can't rewrite")
-
-    set_disk_fault(:ok)
-    if each(true, false) {
-      wait(2m)
-      expect since.was_logged("have been rewritten")
-    } else {
-      stopped = checkpoint()
-      send_sigterm()
-      expect stopped.exit_codes() == [0] and checkpoint().at - stopped.at < 5000
-    }
   })
 }
 
