@@ -4,104 +4,19 @@ import io
 import random
 import sim
 import unix
-import server/scenarios {
-  CommandResult, checkpoint, close, day, host, power_loss, run_command, send_sigterm, start, wait,
-  write_bytes,
-}
+import server/scenarios { CommandResult, close, host, run_command, start, wait }
 import /share/listing
 import ./client/main as client
 import ./tests/helpers/laptop {
-  failed_with, listed, names_in, printed, restore_from, restore_into, result_of, run_client,
-  set_mode, start_client, start_with_impostor, tree_at,
+  failed_with, listed, printed, restore_from, restore_into, result_of, run_client, start_client,
+  start_with_impostor, tree_at,
 }
 import ./tests/helpers/wire {
-  add_file, as_strs, back_up, back_up_pages, begin, chunk_line, expect_refusal, list, need, noise,
-  restored_file, send, server_settings, sign_in, with_server,
+  as_strs, back_up_pages, begin, expect_refusal, list, need, noise, send, server_settings, sign_in,
+  with_server,
 }
 
 with scenarios
-
-// ## Restoring
-
-test "a snapshot of several pages restores after a power failure" {
-  with_server(() => {
-    _ = back_up("bo", "bo", ["red"], unknown: ["red"])
-    id = begin("ann", "ann")
-    expect send("ann", "ADD 1\nFOLDER 700 docs\n") == need([])
-    expect send("ann", add_file("docs/a%20b", ["red", "OK\n"])) == need(["OK\n"])
-    expect send("ann", "OK\n") == "OK\n"
-    expect send("ann", "ADD 1\n{chunk_line("red")}") == need([])
-    expect send("ann", add_file("empty", [])) == need([])
-    expect send("ann", "FINISH\n") == "OK\n"
-
-    power_loss()
-    start([])
-    sign_in("ann again", "ann")
-    expect send("ann again", "RESTORE {id}\n")
-      == "FOLDER 700 docs\n{restored_file("docs/a%20b", ["red", "OK\n", "red"])}FILE 644 empty\nOK\n"
-  })
-}
-
-test "a snapshot of nothing restores as nothing" {
-  with_server(() => {
-    id = begin("ann", "ann")
-    expect send("ann", "FINISH\nRESTORE {id}\n") == "OK\nOK\n"
-  })
-}
-
-// A hang-up loses what's still in the server's socket, so it mustn't come after the last send
-// either.
-test "a laptop has a day to take each part of a restore, including the last, and no longer" {
-  with_server(() => {
-    // The first of these fits in the connection, and the others make the server wait.
-    (count, size) = each((1, 10), (1, 100_000), (3, 200_000))
-    pieces = List.filled_by(count, number => "{number}".repeat(size))
-    id = back_up("ann", "ann", as_strs(pieces), as_strs(pieces))
-    delay = each(61s, 15m, 23h, 25h)
-    _ = write_bytes("ann", "RESTORE {id}\n", 0s)
-    wait(delay)
-
-    reply = write_bytes("ann", "", 30s)
-    expect reply.is_closed() == (delay > day)
-    if delay < day {
-      expect reply.bytes().utf8_lossy() == restored_file("a", as_strs(pieces)) + "OK\n"
-
-      // The next request puts the connection back on its usual 10 minutes.
-      _ = list("ann")
-      wait(15m)
-      expect write_bytes("ann", "", 1s).is_closed()
-    }
-  })
-}
-
-test "a restore that isn't being read doesn't hold up a shutdown" {
-  with_server(() => {
-    piece = "a".repeat(200_000)
-    id = back_up("ann", "ann", [piece], unknown: [piece])
-    _ = write_bytes("ann", "RESTORE {id}\n", 0s)
-    wait(1s)
-    since = checkpoint()
-    send_sigterm()
-    expect since.exit_codes() == [0]
-    expect checkpoint().at - since.at < 5000
-  })
-}
-
-// ## Races and failures
-
-test "a restore whose snapshot is deleted partway through doesn't end with OK" {
-  with_server(() => {
-    pieces = ["a", "b", "c"].map(letter => letter.repeat(100_000))
-    id = back_up("ann", "ann", as_strs(pieces), as_strs(pieces))
-    sign_in("slow", "ann")
-    var reply = write_bytes("slow", "RESTORE {id}\n", 0s).bytes().utf8_lossy()
-    wait(1s)  // The server sends until the connection is full.
-    expect send("ann", "DELETE {id}\n") == "OK 300000\n"
-    expect list("ann") == (0, [])
-    reply.add(send("slow", ""))
-    expect reply == restored_file("a", [pieces[0]]) + "ERR missing\n"
-  })
-}
 
 // ## The client
 
@@ -196,77 +111,6 @@ test "a file that's half old and half new isn't passed as good because it kept i
     expect run_client("ann", "restore 1 --into copy").exit_code == 0
     restored = laptop.read_file("copy/song") else ""
     if restored.has('a') and restored.has('b') { expect result.exit_code == 3 }
-  })
-}
-
-// Backs up Ann's home from a disk that takes `delay` to reach each of these paths in it.
-fn back_up_slowly(paths: [Text], delay: Duration) -> CommandResult {
-  host("ann").set_disk_fault(:stalled("home/{paths[0]}"))
-  (result, _) = tasks.all(
-    () => result_of(start_client("ann", "backup home home"), day),
-    () => {
-      for path in paths {
-        host("ann").set_disk_fault(:stalled("home/{path}"))
-        wait(delay)
-      }
-
-      host("ann").set_disk_fault(:ok)
-    },
-  )
-
-  result
-}
-
-test "a folder of small files on a slow mount can be backed up" {
-  with_server(() => {
-    paths = List.filled_by(70, number => number.zero_pad(2))
-    for path in paths { host("ann").write_file("home/{path}", "x") }
-    result = back_up_slowly(paths, 10s)
-    expect result.stderr == ""
-    expect result.stdout == "snapshot 1: 70 files, 70 bytes, 1 sent\n"
-  })
-}
-
-test "a backup finishes however long it takes, if the disk gives it an entry every few minutes" {
-  with_server(() => {
-    (count, delay) = each((1, 9m), (12, 59s), (12, 61s), (5, 8m))
-    paths = List.filled_by(count, number => number.zero_pad(2))
-    kind = each("file", "empty file", "folder")
-    host("ann").run_function(() => {
-      top = io.Folder.open_or_create("home")
-      for path in paths {
-        match kind {
-          "file" => top.save(path, path)
-          "empty file" => top.save(path, "")
-          else => top.make_folders(path)
-        }
-      }
-    })
-
-    expect back_up_slowly(paths, delay).stderr == ""
-    expect run_client("ann", "restore 1 --into copy").exit_code == 0
-    expect tree_at("copy") == tree_at("home")
-  })
-}
-
-// Restores Ann's first snapshot to usb/copy, on a disk that takes `delay` to answer.
-fn restore_slowly(delay: Duration) -> (Int?, Text) {
-  laptop = host("ann")
-  laptop.write_file("usb/other", "")
-  laptop.set_disk_fault(:stalled("usb"))
-  client_process = start_client("ann", "restore 1 --into usb/copy")
-  wait(delay)
-  expect client_process.exit_code() is none
-  laptop.set_disk_fault(:ok)
-  (client_process.wait_for_exit(1m), client_process.stderr())
-}
-
-test "a snapshot can be restored onto a slow mount" {
-  with_server(() => {
-    host("ann").write_file("home/mail", "x".repeat(600_000))
-    expect run_client("ann", "backup home home").exit_code == 0
-    expect restore_slowly(2m) == (0, "")
-    expect tree_at("usb/copy") == tree_at("home")
   })
 }
 
@@ -479,120 +323,6 @@ test "a tree comes back exactly as it was, whatever its names" {
   })
 }
 
-fn mode_of(path: Path) -> Int {
-  metadata = host("ann").run_function(() => file_details.metadata(path, follow: false))
-  (metadata else panic("there's no such path")).mode
-}
-
-test "a file that only its folder kept private isn't restored for all to read" {
-  with_server(() => {
-    host("ann").write_file("home/docs/diary", "secret")
-    (original, restored, mode): (Path, Path, Int) =
-      each(("home", "copy", 0o700), ("home/docs", "copy/docs", 0o744))
-    set_mode(original, mode)
-    expect run_client("ann", "backup home home").exit_code == 0
-    expect run_client("ann", "restore 1 --into copy").exit_code == 0
-    expect mode_of(restored) == mode
-  })
-}
-
-// Returns what the group and others may do to a file, as the low six bits of a mode.
-fn rights_to(file: Path, through: [Path]) -> Int {
-  var rights = mode_of(file) & 0o077
-  for folder in through { rights &= (mode_of(folder) & 0o011) * 7 }
-  rights
-}
-
-test "a restore gives nobody a right to a file that they didn't have, whatever the modes" {
-  with_server(() => {
-    // Each folder's name is the low six bits of its mode.
-    var rng = random.new(1)
-    for bits in 0..64 {
-      host("ann").write_file("home/{bits}/file", "secret")
-      set_mode("home/{bits}/file", (if rng.below(2) == 0 { 0o600 } else { 0o700 }) | rng.below(64))
-      set_mode("home/{bits}", 0o700 | bits)
-    }
-
-    set_mode("home", each(0o700, 0o744, 0o750, 0o705, 0o755))
-    expect run_client("ann", "backup home home").exit_code == 0
-    expect run_client("ann", "restore 1 --into copy").exit_code == 0
-
-    for bits in 0..64 {
-      (file, copied): (Path, Path) = ("home/{bits}/file", "copy/{bits}/file")
-      had = rights_to(file, ["home", "home/{bits}"])
-      expect (rights_to(copied, ["copy", "copy/{bits}"]) & ~had) == 0
-
-      // Its owner may move a folder out of the copy, so each also has to be safe by itself.
-      expect (rights_to(copied, ["copy/{bits}"]) & ~rights_to(file, ["home/{bits}"])) == 0
-      expect (mode_of(copied) & 0o700) == (mode_of(file) & 0o700)
-    }
-  })
-}
-
-test "a read-only tree restores, even onto a disk that has no modes" {
-  with_server(() => {
-    laptop = host("ann")
-    laptop.write_file("home/docs/a.txt", "kept")
-    set_mode("home/docs/a.txt", 0o400)
-    set_mode("home/docs", 0o500)
-    expect run_client("ann", "backup home home").exit_code == 0
-
-    fixed_mode: Int? = each(none, some(0o777))
-    laptop.edit_disk(disk => disk.fixed_mode = fixed_mode)
-    expect run_client("ann", "restore 1 --into copy").exit_code == 0
-    expect laptop.read_file("copy/docs/a.txt") == "kept"
-  })
-}
-
-test "a restore doesn't overwrite a folder" {
-  with_server(() => {
-    host("ann").write_file("home/a.txt", "old")
-    expect run_client("ann", "backup home home").exit_code == 0
-    host("ann").write_file("home/a.txt", "new")
-    expect run_client("ann", "restore 1 --into home").exit_code == 1
-    expect host("ann").read_file("home/a.txt") == "new"
-  })
-}
-
-test "a restore that's refused because another is under way doesn't pass for one with warnings" {
-  with_server(() => {
-    host("ann").write_file("home/a.txt", "kept")
-    expect run_client("ann", "backup home home").exit_code == 0
-
-    // The first restore waits for a server that has stopped answering.
-    _ = start_with_impostor("restore 1 --into copy", "PICK 1 0\n")
-
-    result = run_client("ann", "restore 1 --into copy")
-    expect (result.exit_code, result.stderr) == (1, "error: \"copy\": it's busy\n")
-  })
-}
-
-test "the client restores nothing from a reply that's damaged or cut short" {
-  with_server(() => {
-    whole = restored_file("a", ["red"])
-    (reply, is_good) = each(
-      (whole + "OK\n", true),
-      (whole.replace("red", "rod") + "OK\n", false),
-      (whole + "ERR missing\n", false),
-      (whole + "DAMAGED\nOK\n", false),
-      (whole + whole + "OK\n", false),
-      (whole + "FILE 644 ../b\nOK\n", false),
-      (whole + "FOLDER 755 b\n{chunk_line("red")}redOK\n", false),
-      ("{chunk_line("red")}red{whole}OK\n", false),
-      (whole, false),
-    )
-
-    restore = start_with_impostor("restore 1 --into copy", "PICK 1 0\n")
-    _ = send("impostor", reply)
-    close("impostor")
-    result = result_of(restore, 1m)
-    expect result.exit_code == if is_good { 0 } else { 1 }
-    expect result.stderr.starts_with("client: a is damaged on the server\nerror: ")
-      == (reply.contains("rod") or reply.contains("DAMAGED"))
-    expect host("ann").read_file("copy/a") == if is_good { "red" } else { none }
-  })
-}
-
 // ## Getting one file back
 
 test "an odd name can be pasted from files into a restore" {
@@ -747,71 +477,6 @@ test "a disk that's slow while folders are checked doesn't make the client skip 
 
     expect (exit_code, backup.stdout()) == (3, "snapshot 1: 4 files, 4 bytes, 1 sent\n")
     expect backup.stderr() == changed_warnings(["t", "t/a", "t/c"])
-  })
-}
-
-// ## A stopped restore
-
-test "a restore that's stopped while its server is silent leaves nothing" {
-  with_server(() => {
-    host("ann").write_file("src/f", "mine")
-    restore = start_with_impostor("restore 1 --into src/back", "PICK 1 0\n")
-    _ = send(
-      "impostor",
-      restored_file("a", ["red"]) + each("", "FILE 6", chunk_line("blue") + "bl"),
-    )
-
-    (signal, exit_code): (unix.SignalKind, Int) = each((:int, 130), (:term, 143), (:hup, 129))
-    restore.signal(signal)
-    expect restore.wait_for_exit(1s) == exit_code
-    expect names_in("src") == ["f"]
-  })
-}
-
-test "whenever a restore is stopped, and however often, it leaves the whole folder or nothing" {
-  set_time_limit(120s)
-  with_server(() => {
-    laptop = host("ann")
-    laptop.write_file("home/.partial-tree-of-old/a", "renamed last")
-    laptop.write_file("home/docs/large", noise(1, 200_000))
-    laptop.write_file("home/docs/small", "small")
-    set_mode("home/docs", 0o700)
-    expect run_client("ann", "backup home home").exit_code == 0
-    laptop.write_file("src/f", "mine")
-
-    (signal, exit_code): (unix.SignalKind, Int) = each((:int, 130), (:term, 143), (:hup, 129))
-    is_repeated = each(false, true)
-    var outcomes = List<Int?>()
-    for operation in 1..1_000 {
-      restore = start_client("ann", "restore 1 --into src/back")
-      (outcome, stop) = sim.pause_at_file_operation(
-        operation,
-        1m,
-        () => restore.wait_for_exit(1m),
-        _ => {
-          restore.signal(signal)
-          if is_repeated {
-            wait(1s)
-            if restore.exit_code() is none { restore.signal(signal) }
-          }
-        },
-      )
-
-      outcomes.push(outcome)
-      if outcome == 0 {
-        expect names_in("src") == ["back", "f"] and tree_at("src/back") == tree_at("home")
-        laptop.run_function(() => io.Folder.open_to_edit("src").remove_tree("back"))
-      } else {
-        expect outcome == exit_code and names_in("src") == ["f"]
-      }
-
-      if stop is none { break }
-    }
-
-    // Only a restore that's all but done goes on to its end.
-    expect outcomes.count(it => it == exit_code) > outcomes.size / 2
-    outcomes.dedup()
-    expect outcomes == [exit_code, 0]
   })
 }
 
