@@ -1,32 +1,23 @@
-// These tests run the real main on a simulated network, disk and clock.
+// Names of files and folders that are odd, or too long.
 import file_details
 import io
 import random
+import system
+import server/saved_state
+import server/saved_state_disk
 import server/scenarios { CommandResult, close, host, run_command, start }
 import /share/listing
-import ./client/main as client
-import ./tests/helpers/laptop { listed, printed, restore_into, run_client, tree_at }
-import ./tests/helpers/wire {
+import /src/client/main as client
+import /src/main
+import /src/state { database }
+import ./helpers/laptop { listed, printed, restore_into, run_client, tree_at }
+import ./helpers/wire {
   as_strs, back_up_pages, begin, expect_refusal, need, send, server_settings, sign_in, with_server,
 }
 
 with scenarios
 
-// ## The client
-
-test "a snapshot restores even if it holds what a killed restore left behind" {
-  with_server(() => {
-    laptop = host("ann")
-    laptop.write_file("home/.partial-tree-of-photos/tree/a.jpg", "half")
-    laptop.write_file("home/thesis.txt", "kept")
-    expect run_client("ann", "backup home home").exit_code == 0
-
-    result = run_client("ann", "restore 1 --into copy")
-    expect (result.exit_code, result.stderr) == (0, "")
-    expect laptop.read_file("copy/.partial-tree-of-photos/tree/a.jpg") == "half"
-    expect laptop.read_file("copy/thesis.txt") == "kept"
-  })
-}
+// ## Odd names
 
 // The beginnings of names that a shell, a file system, git, the protocol or std treats specially.
 const odd_stems: List<Text> = [
@@ -71,7 +62,19 @@ test "a tree comes back exactly as it was, whatever its names" {
   })
 }
 
-// ## Getting one file back
+test "a snapshot restores even if it holds what a killed restore left behind" {
+  with_server(() => {
+    laptop = host("ann")
+    laptop.write_file("home/.partial-tree-of-photos/tree/a.jpg", "half")
+    laptop.write_file("home/thesis.txt", "kept")
+    expect run_client("ann", "backup home home").exit_code == 0
+
+    result = run_client("ann", "restore 1 --into copy")
+    expect (result.exit_code, result.stderr) == (0, "")
+    expect laptop.read_file("copy/.partial-tree-of-photos/tree/a.jpg") == "half"
+    expect laptop.read_file("copy/thesis.txt") == "kept"
+  })
+}
 
 test "an odd name can be pasted from files into a restore" {
   with_server(() => {
@@ -191,7 +194,7 @@ fn save_long_name() -> u8 {
 test "a snapshot that already has a name that's too long can be listed, used and deleted" {
   settings = server_settings()
   scenarios.run(
-    main,
+    main.main,
     autostart: false,
     settings: as_strs(settings),
     other_programs: name => if name == "client" {
