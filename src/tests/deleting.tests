@@ -1,11 +1,15 @@
 // Listing backups, deleting them, and the space that's promised for that.
+import io
 import sim
 import tasks
 import server/scenarios {
   CommandResult, checkpoint, close, host, main_host, power_loss, set_disk_fault, start, wait,
   write_bytes,
 }
-import ./helpers/laptop { listed, printed, run_client, start_client, start_with_impostor }
+import ./helpers/laptop {
+  failed_with, listed, mode_of, printed, restore_into, run_client, start_client,
+  start_with_impostor, while_reading,
+}
 import ./helpers/samples { back_up_twins }
 import ./helpers/wire {
   add_file, as_strs, ask_about, back_up, back_up_pages, begin, expect_refusal, expect_restore, list,
@@ -279,6 +283,51 @@ test "the client lists, deletes and restores" {
   })
 }
 
+test "an empty folder is backed up, restored and deleted like any other" {
+  with_server(() => {
+    expect run_client("ann", "list") == printed([
+      "ID  KIND  STARTED  BYTES  FREES  LABEL",
+      "the server stores 0 bytes for all laptops",
+    ])
+
+    host("ann").run_function(() => io.make_folders("empty"))
+    for id in 1..=2 {
+      expect run_client("ann", "backup x empty")
+        == printed(["snapshot {id}: 0 files, 0 bytes, 0 sent"])
+    }
+
+    expect run_client("ann", "files 1") == printed([])
+    expect restore_into("r", "1") == [] and mode_of("r") == 0o700
+    expect run_client("ann", "delete --dry-run 1 2") == printed(["would free 0 bytes"])
+    expect run_client("ann", "delete 1 2") == printed(["freed 0 bytes"])
+  })
+}
+
+test "list and versions line up their columns, with numbers on the right" {
+  with_server(() => {
+    host("ann").write_file("home/f", "abc")
+    for _ in 1..=9 { expect run_client("ann", "backup mon home").exit_code == 0 }
+    host("ann").write_file("home/f", "z".repeat(123_456))
+    expect run_client("ann", "backup tuesday home").exit_code == 0
+    expect run_client("ann", "delete 1 2 3 4 5 6 7 8") == printed(["freed 0 bytes"])
+
+    sign_in("ann", "ann")
+    started = send("ann", "LIST\n").lines()[1..].map(line => Text(line.words().list()[2]))
+    expect run_client("ann", "list") == printed([
+      "ID  KIND      STARTED                    BYTES   FREES  LABEL",
+      " 9  snapshot  {started[0]}       3       3  mon",
+      "10  snapshot  {started[1]}  123456  123456  tuesday",
+      "the server stores 123459 bytes for all laptops",
+    ])
+
+    expect run_client("ann", "versions f") == printed([
+      "ID  STARTED                    BYTES  VERSION  LABEL",
+      " 9  {started[0]}       3        1  mon",
+      "10  {started[1]}  123456        2  tuesday",
+    ])
+  })
+}
+
 // Makes Ann's snapshots 1, 2, 3 and 5, Bo's snapshot 4, and Ann's unfinished upload 6.
 fn back_up_a_month() {
   for at, (owner, own_size) in [("ann", 100), ("ann", 20), ("ann", 3), ("bo", 4_000), ("ann", 0)] {
@@ -338,6 +387,21 @@ test "delete takes an upload along with a snapshot" {
     expect run_client("ann", "delete 6 3") == printed(["freed 53 bytes"])
     expect run_client("ann", "delete 1") == printed(["freed 100 bytes"])
     expect listed() == ("2 5", "5020")
+  })
+}
+
+test "delete takes an upload that's still running, whose backup then fails" {
+  with_server(() => {
+    host("ann").write_file("home/large", noise(1, 600_000))
+    (backup, deletion) = sim.pause_at_file_operation(
+      while_reading,
+      1m,
+      () => run_client("ann", "backup home home"),
+      _ => run_client("ann", "delete 1"),
+    )
+    expect deletion == printed(["freed 0 bytes"])
+    expect backup == failed_with("there's no such backup")
+    expect listed() == ("", "0")
   })
 }
 

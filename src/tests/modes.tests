@@ -1,16 +1,12 @@
 // The modes that a restore gives files and folders.
 import file_details
+import io
 import random
 import server/scenarios { host }
-import ./helpers/laptop { run_client, set_mode }
+import ./helpers/laptop { mode_of, printed, restore_into, run_client, set_mode }
 import ./helpers/wire { with_server }
 
 with scenarios
-
-fn mode_of(path: Path) -> Int {
-  metadata = host("ann").run_function(() => file_details.metadata(path, follow: false))
-  (metadata else panic("there's no such path")).mode
-}
 
 test "a file that only its folder kept private isn't restored for all to read" {
   with_server(() => {
@@ -69,5 +65,23 @@ test "a read-only tree restores, even onto a disk that has no modes" {
     laptop.edit_disk(disk => disk.fixed_mode = fixed_mode)
     expect run_client("ann", "restore 1 --into copy").exit_code == 0
     expect laptop.read_file("copy/docs/a.txt") == "kept"
+  })
+}
+
+test "special bits are dropped and hard links become separate files, with no warning" {
+  with_server(() => {
+    laptop = host("ann")
+    laptop.write_file("home/team/f", "yz")
+    laptop.write_file("home/tool", "x")
+    laptop.run_function(() => file_details.make_hard_link("home/team/f", "home/twin"))
+    set_mode("home/team", 0o3775)
+    set_mode("home/tool", 0o4755)
+    expect run_client("ann", "backup x home") == printed(["snapshot 1: 3 files, 5 bytes, 3 sent"])
+    expect run_client("ann", "files 1")
+      == printed(["folder 775 - team", "file 644 2 team/f", "file 755 1 tool", "file 644 2 twin"])
+
+    expect restore_into("copy", "1") == ["team 755 -", "team/f 644 yz", "tool 755 x", "twin 644 yz"]
+    expect laptop.run_function(() => io.is_same_file("home/team/f", "home/twin"))
+    expect not laptop.run_function(() => io.is_same_file("copy/team/f", "copy/twin"))
   })
 }

@@ -1,7 +1,7 @@
 // Making a snapshot, and what becomes of an upload that is never finished.
 import tasks
-import server/scenarios { close, day, host, move_clock, power_loss, start, wait }
-import ./helpers/laptop { run_client }
+import server/scenarios { CommandResult, close, day, host, move_clock, power_loss, start, wait }
+import ./helpers/laptop { failed_with, run_client, snapshot_id }
 import ./helpers/wire {
   add_file, back_up, begin, chunk_line, expect_refusal, expect_restore, list, need, restored_file,
   send, sign_in, with_server,
@@ -69,6 +69,19 @@ test "the client says why it was refused" {
     host("eve").write_file("home/a.txt", "mine")
     result = run_client("eve", "backup home home")
     expect (result.exit_code, result.stderr) == (1, "error: the token is wrong\n")
+  })
+}
+
+test "a backup that can't begin says why, and leaves no upload" {
+  with_server(() => {
+    host("ann").write_file("t/f", "x")
+    expect run_client("ann", "backup x none") == failed_with(`"none": no such file or folder`)
+    expect run_client("ann", "backup x t/f") == failed_with(`"t/f": it isn't a folder`)
+    expect run_client("ann", "backup 'a b' t").exit_code == 2
+    expect host("ann").run_command("--server server:8090 list", program: "client")
+      == CommandResult { exit_code: 2, stderr: "client: set BACKUP_TOKEN\n" }
+
+    expect snapshot_id(run_client("ann", "backup x t")) == 1
   })
 }
 

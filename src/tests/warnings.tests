@@ -7,7 +7,7 @@ import unix
 import server/scenarios { CommandResult, close, host, wait }
 import ./helpers/laptop {
   failed_with, printed, restore_from, restore_into, result_of, run_client, start_client,
-  start_with_impostor, tree_at,
+  start_with_impostor, tree_at, while_reading,
 }
 import ./helpers/wire { list, noise, send, sign_in, with_server }
 
@@ -271,21 +271,22 @@ fn move_on_laptop(from: Str, to: Str) {
   host("ann").run_function(() => io.Folder.open_to_edit(".").rename(from, to))
 }
 
-// Backs up Ann's folder t, and calls `change` just before the client's nth file operation. Returns
-// none if it made no such operation.
-fn back_up_changing(operation: Int, change: concurrent fn()) -> CommandResult? {
+// Backs up a folder of Ann's, and calls `change` just before the client's nth file operation.
+// Returns none if it made no such operation.
+fn back_up_changing(operation: Int, change: concurrent fn(), top: Str = "t") -> CommandResult? {
   wait(1s)
-  (result, changed) =
-    sim.pause_at_file_operation(operation, 5m, () => run_client("ann", "backup t t"), _ => change())
+  (result, changed) = sim.pause_at_file_operation(
+    operation,
+    5m,
+    () => run_client("ann", "backup t {top}"),
+    _ => change(),
+  )
   changed.map(_ => result)
 }
 
 fn changed_warnings(paths: [Text]) -> Text {
   paths.map(path => "client: {path} changed while it was read\n").join("")
 }
-
-// This operation is one of the reads of a file of 600,000 bytes that's among the first few entries.
-const while_reading = 20
 
 test "a file that's moved to a folder that has been read gets that folder a warning" {
   with_server(() => {
@@ -321,6 +322,22 @@ test "a folder that's replaced while it's read gets a warning, and so does the o
       exit_code: 3,
       stdout: "snapshot 1: 2 files, 600005 bytes, 600005 sent\n",
       stderr: changed_warnings(["t", "t/p"]),
+    }
+  })
+}
+
+test "a folder that's given by a link is backed up, and its warning has the link's name" {
+  with_server(() => {
+    host("ann").write_file("t/big", noise(1, 600_000))
+    host("ann").run_function(() => file_details.make_symlink("t", "link"))
+    expect run_client("ann", "backup x link")
+      == printed(["snapshot 1: 1 file, 600000 bytes, 600000 sent"])
+
+    result = back_up_changing(while_reading, () => host("ann").write_file("t/new", ""), top: "link")
+    expect result == CommandResult {
+      exit_code: 3,
+      stdout: "snapshot 2: 1 file, 600000 bytes, 0 sent\n",
+      stderr: changed_warnings(["link"]),
     }
   })
 }

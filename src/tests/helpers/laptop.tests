@@ -35,6 +35,10 @@ pub fn result_of(process: HostProcess, time_limit: Duration) -> CommandResult {
   CommandResult { exit_code, stdout: process.stdout(), stderr: process.stderr() }
 }
 
+// In a backup, this file operation is one of the reads of a file of 600,000 bytes that's among the
+// first few entries.
+pub const while_reading = 20
+
 // ## What it prints
 
 pub fn printed(lines: [Text]) -> CommandResult {
@@ -76,6 +80,11 @@ pub fn tree_at(folder: Path) -> List<(Text, Text?)> {
 
 pub fn set_mode(path: Path, mode: Int) {
   host("ann").run_function(() => file_details.chmod(path, mode))
+}
+
+pub fn mode_of(path: Path) -> Int {
+  metadata = host("ann").run_function(() => file_details.metadata(path, follow: false))
+  (metadata else panic("there's no such path")).mode
 }
 
 // Restores the snapshot that this backup of Ann's made, and returns its folder.
