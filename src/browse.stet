@@ -1,32 +1,17 @@
 // Reads snapshots' listings, a page at a time, and none of their chunks.
 import sha256
-import tasks
-import server/store
-import /share/listing { Entry, TreePath }
+import /share/listing { TreePath }
 import /share/protocol { BackupId, Refusal }
+import ./pages { Pages }
 import ./state { Backup, database }
-
-// Each read is of the latest state, so that a slow caller doesn't keep deleted chunks on the disk.
-// So it fails if the snapshot has been deleted meanwhile, and none always means the listing's end.
-pub fn page(owner: Str, id: BackupId, number: Size) -> List<Entry>? {
-  take_turns()
-  store.read_state(database.state(), state => state.page(owner, id, number))
-}
-
-// Lets other laptops be served during long work that may have nothing to send.
-pub fn take_turns() {
-  if not tasks.yield_now() { fail Refusal.busy }
-}
 
 // Returns one of these paths that the snapshot doesn't have, if there is any.
 pub fn absent_path(owner: Str, id: BackupId, paths: [TreePath]) -> TreePath? {
-  var unseen = Set.of(paths), number = 0
-  while not unseen.is_empty() and page(owner, id, number) is some(entries) {
-    for entry in entries {
+  var unseen = Set.of(paths), rest = Pages { owner, id }
+  while not unseen.is_empty() and rest.next() is some(page) {
+    for entry in page {
       if entry.item() is some(item) { unseen.swap_remove(item.path) }
     }
-
-    number += 1
   }
 
   paths.first_where(path => unseen.has(path))
@@ -57,10 +42,10 @@ pub fn versions(owner: Str, path: [u8]) -> List<Version> {
 data Contents { size: Int, digest: [u8; 32] }
 
 fn find_file(owner: Str, id: BackupId, page_count: Size, path: [u8]) -> Contents? {
-  var number = try page_for(owner, id, page_count, path)
+  var rest = Pages { owner, id, number: try page_for(owner, id, page_count, path) }
   var is_found = false, size = 0, hash = sha256.Sha256()
-  while page(owner, id, number) is some(entries) {
-    for entry in entries {
+  while rest.next() is some(page) {
+    for entry in page {
       if not is_found {
         is_found = entry is :file(item) and item.path == path
       } else if entry is :chunk(name) {
@@ -72,7 +57,6 @@ fn find_file(owner: Str, id: BackupId, page_count: Size, path: [u8]) -> Contents
     }
 
     if not is_found { return none }
-    number += 1
   }
 
   Contents { size, digest: hash.digest() }
@@ -117,7 +101,7 @@ fn span_between(owner: Str, id: BackupId, low: Size, high: Size) -> Span? {
 }
 
 fn span_of(owner: Str, id: BackupId, number: Size) -> Span? {
-  entries = page(owner, id, number) else panic("a snapshot's pages never change")
+  entries = pages.get(owner, id, number) else panic("a snapshot's pages never change")
   first = try entries.first_where(entry => entry is not :chunk(_))?.item()
   last = try entries.last_where(entry => entry is not :chunk(_))?.item()
   Span { number, first: first.path, last: last.path }

@@ -15,16 +15,14 @@ import /share/selection { PathCount, Selection }
 import ./browse { Version }
 import ./connected { Connected }
 import ./deleting
+import ./pages { Pages }
 import ./room
 import ./state { change, database, Listed, Report, State }
 import ./sweeper
-
-const max_request_size = 512
+import ./wire { max_request_size, read_request, read_text_line, send_if_full, take_turns }
 
 // Chunks are saved in batches of about this many bytes, which share a sync.
 const batch_size = 4 << 20
-
-const send_size = 64 << 10  // A restore sends about this many bytes at a time, or a larger chunk.
 
 // A dry run looks at this many chunks before it lets other laptops be served.
 const chunks_per_turn = 100
@@ -121,16 +119,6 @@ fn sign_in(edit connection: Connection, tokens: config.Tokens) -> Text {
     :invalid => fail Refusal.denied
     :try_later => fail Refusal.busy
   }
-}
-
-fn read_request(edit connection: Connection) -> Request {
-  connection.mark_idle()  // A shutdown doesn't wait for a connection that is between requests.
-  line = read_text_line(edit connection, max_request_size)
-  protocol.parse_request(line) else fail Refusal.bad_request
-}
-
-fn read_text_line(edit connection: Connection, max_size: Size) -> Text {
-  connection.read_line(max_size).into_text() else fail Refusal.bad_request
 }
 
 fn respond(edit connection: Connection, owner: Str, request: Request) {
@@ -337,9 +325,9 @@ fn confirm_paths(edit connection: Connection, owner: Str, id: BackupId, chosen: 
 
 // A file's size follows it, once the next entry or the listing's end shows that it's complete.
 fn list_files(edit connection: Connection, owner: Str, id: BackupId, chosen: Selection) {
-  var number = 0, output = List<u8>()
+  var rest = Pages { owner, id }, output = List<u8>()
   var size: Int? = none  // This is none unless the latest item is a chosen file.
-  while browse.page(owner, id, number) is some(page) {
+  while rest.next() is some(page) {
     for entry in page {
       match entry {
         :chunk(name) => size = size.map(so_far => so_far + name.size)
@@ -353,10 +341,8 @@ fn list_files(edit connection: Connection, owner: Str, id: BackupId, chosen: Sel
       }
 
       send_if_full(edit connection, edit output)
-      browse.take_turns()
+      take_turns()
     }
-
-    number += 1
   }
 
   if size is some(total) { output.extend("SIZE {total}\n") }
@@ -373,13 +359,6 @@ fn versions_text(rows: [Version]) -> Text {
   text
 }
 
-fn send_if_full(edit connection: Connection, edit output: List<u8>) {
-  if output.size >= send_size {
-    connection.send(output)
-    output.clear()
-  }
-}
-
 // ## Restoring
 
 // If the snapshot is deleted meanwhile, the reply ends with a refusal in place of OK.
@@ -394,13 +373,13 @@ fn restore(
   // No chunk is read for a file that was passed over.
   claim before read_chunk(_, _, _) { last Selection.restores returned true }
 
-  var number = 0, output = List<u8>()
+  var rest = Pages { owner, id }, output = List<u8>()
   var is_wanted = false  // A chunk goes with its file, which may be on an earlier page.
-  while browse.page(owner, id, number) is some(page) {
+  while rest.next() is some(page) {
     invariant if is_wanted { last Selection.restores returned true }
 
     for entry in page {
-      browse.take_turns()
+      take_turns()
       if entry.item() is some(item) { is_wanted = chosen.restores(item.path) }
       if not is_wanted { continue }
 
@@ -422,8 +401,6 @@ fn restore(
 
       send_if_full(edit connection, edit output)
     }
-
-    number += 1
   }
 
   output.extend("OK\n")
@@ -552,7 +529,7 @@ fn bytes_used_only_by(
     previous = chunks.last() else return total
     total += store.read_state(asked, state => state.used_only_by(ids, chunks)).sum(it => it.size)
 
-    browse.take_turns()
+    take_turns()
     if Clock.monotonic() - last_sent >= wait_period {
       send_wait(edit connection)
       last_sent = Clock.monotonic()
