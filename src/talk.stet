@@ -8,21 +8,17 @@ import server/config
 import server/listener { Connection }
 import server/saved_state
 import server/store
-import /share/chunk { Chunk, ChunkId }
-import /share/listing { Entry, TreePath }
-import /share/protocol { BackupId, EntryCount, IdCount, Label, Refusal, Request }
+import /share/chunk { ChunkId }
+import /share/listing { TreePath }
+import /share/protocol { BackupId, IdCount, Refusal, Request }
 import /share/selection { PathCount, Selection }
 import ./browse { Version }
-import ./connected { Connected }
 import ./deleting
 import ./pages { Pages }
-import ./room
 import ./state { change, database, Listed, Report, State }
 import ./sweeper
+import ./uploading
 import ./wire { max_request_size, read_request, read_text_line, send_if_full, take_turns }
-
-// Chunks are saved in batches of about this many bytes, which share a sync.
-const batch_size = 4 << 20
 
 // A dry run looks at this many chunks before it lets other laptops be served.
 const chunks_per_turn = 100
@@ -38,7 +34,7 @@ pub const options: listener.Options = listener.Options {
   read_timeout: 1m,
   write_timeout: restore_timeout,
   shutdown_timeout: 4s,
-  memory_per_connection: 4 * batch_size,
+  memory_per_connection: 4 * uploading.batch_size,
 }
 
 pub fn handle_connection(edit connection: Connection, tokens: config.Tokens) {
@@ -145,7 +141,7 @@ fn respond(edit connection: Connection, owner: Str, request: Request) {
   claim if request is :frees(_) { saved_state.Database.change never called }
 
   match request {
-    :begin(label) => upload(edit connection, owner, label)
+    :begin(label) => uploading.upload(edit connection, owner, label)
     :restore(id) => restore(edit connection, owner, id, Selection.everything(), marks_damage: false)
     :pick(id, count) => {
       chosen = read_selection(edit connection, count)
@@ -185,120 +181,6 @@ spec fn is_about(request: Request, id: BackupId) -> Bool {
 // Whether the laptop named this backup, and all that it named were found to be its own.
 spec fn may_clear(owner: Str, id: BackupId) -> Bool {
   last read_ids returned ids and ids.has(id) and State.lowest_missing(_, owner, ids) returned none
-}
-
-// ## Uploading
-
-// Only this connection can add to the upload, so a request whose reply was lost can't be repeated.
-fn upload(edit connection: Connection, owner: Str, label: Label) {
-  claim before State.rules(was, next, _) {
-    every lost: BackupId { not next.has_lost(was, lost) }
-  }
-
-  // It adds only to the upload that it began, and finishes only that one.
-  claim before State.add_page(_, backup, _, _) { State.begin returned backup }
-  claim before State.receive(_, backup, _, _) { State.begin returned backup }
-  claim before finish(backup) { State.begin returned backup }
-
-  // FINISH gets no reply until the store has saved the snapshot.
-  claim before Connection.send(_, _) {
-    if last read_request returned :finish { finish returned _ }
-  }
-
-  // Each chunk of a new snapshot was seen to match its name since the upload began, whether its
-  // bytes came from the laptop or from the store.
-  claim before finish(_) { has_verified_every_page() }
-
-  id = room.when_free(() => change((state, tx) => state.begin(owner, label, tx.now)))
-  _attachment = Connected.add(id)
-  connection.send("OK {id}\n")
-  loop {
-    invariant has_verified_every_page()
-
-    match read_request(edit connection) {
-      :add(count) => {
-        entries = read_page(edit connection, count)
-        add_page(edit connection, id, entries)
-      }
-      :finish => break
-      else => fail Refusal.bad_request
-    }
-  }
-
-  finish(id)
-  connection.send("OK\n")
-}
-
-spec fn has_verified_every_page() -> Bool {
-  every read_page returned entries { has_verified(entries) }
-}
-
-spec fn has_verified(entries: [Entry]) -> Bool {
-  every name: ChunkId {
-    if entries.has(:chunk(name)) { is_verified(name) }
-  }
-}
-
-spec fn is_verified(name: ChunkId) -> Bool { chunk.verify(name) returned some(_) }
-
-fn finish(id: BackupId) {
-  claim if succeeds { State.finish(id: id) returned _ }
-  claim if succeeds { last change returned _ }
-  claim if succeeds { saved_state.Database.change returned _ }
-
-  room.when_free(() => change((state, _) => state.finish(id)))
-}
-
-fn read_page(edit connection: Connection, count: EntryCount) -> List<Entry> {
-  var entries = List<Entry>()
-  for _ in 0..count {
-    line = read_text_line(edit connection, listing.max_entry_line_size)
-    entry = listing.parse_entry(line) else fail Refusal.bad_listing
-    if entry.item() is some(item) and listing.has_long_name(item.path) { fail Refusal.bad_listing }
-    entries.push(entry)
-  }
-
-  entries
-}
-
-fn add_page(edit connection: Connection, id: BackupId, entries: [Entry]) {
-  claim if succeeds { has_verified(entries) }
-
-  wanted = room.when_free(() => change((state, tx) => state.add_page(id, entries, tx.now)))
-  read_back(id, listing.chunks_in(entries), except: wanted)
-  connection.send("NEED {wanted.size}\n" + wanted.map(name => Entry.chunk(name).line()).join(""))
-  receive_chunks(edit connection, id, wanted)
-  connection.send("OK\n")
-}
-
-// Checks the chunks that an upload won't be asked for. It reads one at a time, and outside any
-// change, so that it takes little memory and holds up no other laptop.
-fn read_back(id: BackupId, listed: [ChunkId], except: [ChunkId]) {
-  claim if succeeds {
-    every name in listed { except.has(name) or is_verified(name) }
-  }
-
-  for at, name in listed {
-    if except.has(name) or listed[..at].has(name) { continue }
-    store.read_state(database.state(), state => state.check_chunk(id, name))
-  }
-}
-
-fn receive_chunks(edit connection: Connection, id: BackupId, wanted: [ChunkId]) {
-  claim if succeeds {
-    every name in wanted { is_verified(name) }
-  }
-
-  var batch = List<Chunk>(), batched_bytes = 0
-  for index, name in wanted {
-    batch.push(chunk.verify(name, connection.read_exact(name.size)) else fail Refusal.bad_chunk)
-    batched_bytes += name.size
-    if batched_bytes >= batch_size or index == wanted.size - 1 {
-      room.when_free(() => change((state, tx) => state.receive(id, batch, tx.now)))
-      batch.clear()
-      batched_bytes = 0
-    }
-  }
 }
 
 // ## Looking into a snapshot
