@@ -1,12 +1,45 @@
-// Reads snapshots' listings, a page at a time, and none of their chunks.
+// Looks into snapshots' listings, and reads none of their chunks.
 import sha256
+import time
+import server/listener { Connection }
 import /share/listing { TreePath }
 import /share/protocol { BackupId, Refusal }
+import /share/selection { PathCount, Selection }
 import ./pages { Pages }
 import ./state { Backup, database }
+import ./wire { read_text_line, send_if_full, take_turns }
+
+// ## Choosing paths
+
+// Reads the choices of a FILES or a PICK. If the snapshot lacks a path that they name, it sends the
+// whole reply and returns none.
+pub fn choose(
+  edit connection: Connection,
+  owner: Str,
+  id: BackupId,
+  count: PathCount,
+) -> Selection? {
+  chosen = read_selection(edit connection, count)
+  path = absent_path(owner, id, chosen.paths()) else return chosen
+  connection.send("ABSENT {listing.encode_path(path)}\n")
+  none
+}
+
+fn read_selection(edit connection: Connection, count: PathCount) -> Selection {
+  var only = List<TreePath>(), except = List<TreePath>()
+  for _ in 0..count {
+    line = read_text_line(edit connection, listing.max_entry_line_size)
+    match selection.parse_choice(line) else fail Refusal.bad_request {
+      :only(path) => only.push(path)
+      :except(path) => except.push(path)
+    }
+  }
+
+  Selection.of(only, except) else fail Refusal.bad_request
+}
 
 // Returns one of these paths that the snapshot doesn't have, if there is any.
-pub fn absent_path(owner: Str, id: BackupId, paths: [TreePath]) -> TreePath? {
+fn absent_path(owner: Str, id: BackupId, paths: [TreePath]) -> TreePath? {
   var unseen = Set.of(paths), rest = Pages { owner, id }
   while not unseen.is_empty() and rest.next() is some(page) {
     for entry in page {
@@ -17,12 +50,52 @@ pub fn absent_path(owner: Str, id: BackupId, paths: [TreePath]) -> TreePath? {
   paths.first_where(path => unseen.has(path))
 }
 
+// ## Files
+
+// A file's size follows it, once the next entry or the listing's end shows that it's complete.
+pub fn list_files(edit connection: Connection, owner: Str, id: BackupId, chosen: Selection) {
+  var rest = Pages { owner, id }, output = List<u8>()
+  var size: Int? = none  // This is none unless the latest item is a chosen file.
+  while rest.next() is some(page) {
+    for entry in page {
+      match entry {
+        :chunk(name) => size = size.map(so_far => so_far + name.size)
+        :folder(item) | :file(item) => {
+          if size.take() is some(total) { output.extend("SIZE {total}\n") }
+          if chosen.chooses(item.path) {
+            output.extend(entry.line())
+            if entry is :file(_) { size = 0 }
+          }
+        }
+      }
+
+      send_if_full(edit connection, edit output)
+      take_turns()
+    }
+  }
+
+  if size is some(total) { output.extend("SIZE {total}\n") }
+  output.extend("OK\n")
+  connection.send(output)
+}
+
 // ## Versions
 
-pub data Version { id: BackupId, backup: Backup, size: Int, number: Int }
+data Version { id: BackupId, backup: Backup, size: Int, number: Int }
+
+pub fn list_versions(edit connection: Connection, owner: Str) {
+  line = read_text_line(edit connection, listing.max_entry_line_size)
+  rows = versions(owner, listing.parse_path(line) else fail Refusal.bad_request)
+  var text = "OK {rows.size}\n"
+  for Version { id, backup, size, number } in rows {
+    text.add("{id} {time.format(backup.started)} {size} {number} {backup.label}\n")
+  }
+
+  connection.send(text)
+}
 
 // Returns a row for each of the owner's snapshots that has a file at this path, oldest first.
-pub fn versions(owner: Str, path: [u8]) -> List<Version> {
+fn versions(owner: Str, path: [u8]) -> List<Version> {
   var rows = List<Version>(), numbers = Map<[u8; 32], Int>()
   snapshots = database.state().snapshots(owner)
   for (id, backup) in snapshots {

@@ -9,16 +9,15 @@ import server/listener { Connection }
 import server/saved_state
 import server/store
 import /share/chunk { ChunkId }
-import /share/listing { TreePath }
 import /share/protocol { BackupId, IdCount, Refusal, Request }
-import /share/selection { PathCount, Selection }
-import ./browse { Version }
+import /share/selection { Selection }
+import ./browse
 import ./deleting
-import ./pages { Pages }
+import ./restoring { restore }
 import ./state { change, database, Listed, Report, State }
 import ./sweeper
 import ./uploading
-import ./wire { max_request_size, read_request, read_text_line, send_if_full, take_turns }
+import ./wire { max_request_size, read_request, read_text_line, take_turns }
 
 // A dry run looks at this many chunks before it lets other laptops be served.
 const chunks_per_turn = 100
@@ -144,22 +143,14 @@ fn respond(edit connection: Connection, owner: Str, request: Request) {
     :begin(label) => uploading.upload(edit connection, owner, label)
     :restore(id) => restore(edit connection, owner, id, Selection.everything(), marks_damage: false)
     :pick(id, count) => {
-      chosen = read_selection(edit connection, count)
-      if confirm_paths(edit connection, owner, id, chosen) {
-        restore(edit connection, owner, id, chosen, marks_damage: true)
-      }
+      chosen = browse.choose(edit connection, owner, id, count) else return
+      restore(edit connection, owner, id, chosen, marks_damage: true)
     }
     :files(id, count) => {
-      chosen = read_selection(edit connection, count)
-      if confirm_paths(edit connection, owner, id, chosen) {
-        list_files(edit connection, owner, id, chosen)
-      }
+      chosen = browse.choose(edit connection, owner, id, count) else return
+      browse.list_files(edit connection, owner, id, chosen)
     }
-    :versions => {
-      line = read_text_line(edit connection, listing.max_entry_line_size)
-      path = listing.parse_path(line) else fail Refusal.bad_request
-      connection.send(versions_text(browse.versions(owner, path)))
-    }
+    :versions => browse.list_versions(edit connection, owner)
     :list => connection.send(report_text(report(owner)))
     :delete(id) => {
       freed = delete(edit connection, owner, id)
@@ -181,116 +172,6 @@ spec fn is_about(request: Request, id: BackupId) -> Bool {
 // Whether the laptop named this backup, and all that it named were found to be its own.
 spec fn may_clear(owner: Str, id: BackupId) -> Bool {
   last read_ids returned ids and ids.has(id) and State.lowest_missing(_, owner, ids) returned none
-}
-
-// ## Looking into a snapshot
-
-fn read_selection(edit connection: Connection, count: PathCount) -> Selection {
-  var only = List<TreePath>(), except = List<TreePath>()
-  for _ in 0..count {
-    line = read_text_line(edit connection, listing.max_entry_line_size)
-    match selection.parse_choice(line) else fail Refusal.bad_request {
-      :only(path) => only.push(path)
-      :except(path) => except.push(path)
-    }
-  }
-
-  Selection.of(only, except) else fail Refusal.bad_request
-}
-
-// Returns whether the snapshot has every path that's named. If not, it has sent the whole reply.
-fn confirm_paths(edit connection: Connection, owner: Str, id: BackupId, chosen: Selection) -> Bool {
-  path = browse.absent_path(owner, id, chosen.paths()) else return true
-  connection.send("ABSENT {listing.encode_path(path)}\n")
-  false
-}
-
-// A file's size follows it, once the next entry or the listing's end shows that it's complete.
-fn list_files(edit connection: Connection, owner: Str, id: BackupId, chosen: Selection) {
-  var rest = Pages { owner, id }, output = List<u8>()
-  var size: Int? = none  // This is none unless the latest item is a chosen file.
-  while rest.next() is some(page) {
-    for entry in page {
-      match entry {
-        :chunk(name) => size = size.map(so_far => so_far + name.size)
-        :folder(item) | :file(item) => {
-          if size.take() is some(total) { output.extend("SIZE {total}\n") }
-          if chosen.chooses(item.path) {
-            output.extend(entry.line())
-            if entry is :file(_) { size = 0 }
-          }
-        }
-      }
-
-      send_if_full(edit connection, edit output)
-      take_turns()
-    }
-  }
-
-  if size is some(total) { output.extend("SIZE {total}\n") }
-  output.extend("OK\n")
-  connection.send(output)
-}
-
-fn versions_text(rows: [Version]) -> Text {
-  var text = "OK {rows.size}\n"
-  for Version { id, backup, size, number } in rows {
-    text.add("{id} {time.format(backup.started)} {size} {number} {backup.label}\n")
-  }
-
-  text
-}
-
-// ## Restoring
-
-// If the snapshot is deleted meanwhile, the reply ends with a refusal in place of OK.
-// With `marks_damage`, the reply goes right up to a damaged chunk, so that its file can be named.
-fn restore(
-  edit connection: Connection,
-  owner: Str,
-  id: BackupId,
-  chosen: Selection,
-  marks_damage: Bool,
-) {
-  // No chunk is read for a file that was passed over.
-  claim before read_chunk(_, _, _) { last Selection.restores returned true }
-
-  var rest = Pages { owner, id }, output = List<u8>()
-  var is_wanted = false  // A chunk goes with its file, which may be on an earlier page.
-  while rest.next() is some(page) {
-    invariant if is_wanted { last Selection.restores returned true }
-
-    for entry in page {
-      take_turns()
-      if entry.item() is some(item) { is_wanted = chosen.restores(item.path) }
-      if not is_wanted { continue }
-
-      if entry is :chunk(name) {
-        bytes = read_chunk(owner, id, name) catch error.Error(failure) {
-          if marks_damage and failure.cause is :damaged {
-            output.extend("DAMAGED\n")
-            connection.send(output)
-          }
-
-          fail failure
-        }
-
-        output.extend(entry.line())
-        output.append(bytes)
-      } else {
-        output.extend(entry.line())
-      }
-
-      send_if_full(edit connection, edit output)
-    }
-  }
-
-  output.extend("OK\n")
-  connection.send(output)
-}
-
-fn read_chunk(owner: Str, id: BackupId, name: ChunkId) -> List<u8> {
-  store.read_state(database.state(), state => state.chunk_bytes(owner, id, name))
 }
 
 // ## Listing and deleting
