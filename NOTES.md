@@ -44,6 +44,7 @@
 - Only `list` and `delete` wait while a deletion's space is being reclaimed, so that their figures are exact. A dry run doesn't. `list` also waits for any deletion that's being saved.
 - If reclaiming fails, the server logs that and tries again every 5 seconds. `list` and `delete` fail for as long as it does, for every laptop.
 - After a restart, a server whose disk is short of room rewrites its files even if nothing was deleted, since it can't tell. A rewrite that fails is tried again a minute later, and backups don't wait for that.
+- A server that's short of memory also refuses a backup as out of space, and does so at once.
 - Traces of deleted data can stay in the store's files for 90 days.
 
 ### Damage

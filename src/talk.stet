@@ -12,6 +12,7 @@ import /share/selection { Selection }
 import ./browse
 import ./deleting { read_ids }
 import ./restoring { restore }
+import ./room
 import ./state { State }
 import ./uploading
 import ./wire { max_request_size, read_request, read_text_line }
@@ -48,7 +49,7 @@ pub fn handle_connection(edit connection: Connection, tokens: config.Tokens) {
         Log.line("the store failed: {failure}")
         if failure.cause is :damaged {
           :damaged
-        } else if failure.status == 507 {
+        } else if room.shortage_in(failure) is not none {
           :full
         } else {
           :failed

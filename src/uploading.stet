@@ -33,7 +33,7 @@ pub fn upload(edit connection: Connection, owner: Str, label: Label) {
   // bytes came from the laptop or from the store.
   claim before finish(_) { has_verified_every_page() }
 
-  id = room.when_free(() => change((state, tx) => state.begin(owner, label, tx.now)))
+  id = room.change_when_free((state, tx) => state.begin(owner, label, tx.now))
   _attachment = Connected.add(id)
   connection.send("OK {id}\n")
   loop {
@@ -70,7 +70,7 @@ fn finish(id: BackupId) {
   claim if succeeds { last change returned _ }
   claim if succeeds { saved_state.Database.change returned _ }
 
-  room.when_free(() => change((state, _) => state.finish(id)))
+  room.change_when_free((state, _) => state.finish(id))
 }
 
 fn read_page(edit connection: Connection, count: EntryCount) -> List<Entry> {
@@ -88,7 +88,7 @@ fn read_page(edit connection: Connection, count: EntryCount) -> List<Entry> {
 fn add_page(edit connection: Connection, id: BackupId, entries: [Entry]) {
   claim if succeeds { has_verified(entries) }
 
-  wanted = room.when_free(() => change((state, tx) => state.add_page(id, entries, tx.now)))
+  wanted = room.change_when_free((state, tx) => state.add_page(id, entries, tx.now))
   read_back(id, listing.chunks_in(entries), except: wanted)
   connection.send("NEED {wanted.size}\n" + wanted.map(name => Entry.chunk(name).line()).join(""))
   receive_chunks(edit connection, id, wanted)
@@ -118,7 +118,7 @@ fn receive_chunks(edit connection: Connection, id: BackupId, wanted: [ChunkId]) 
     batch.push(chunk.verify(name, connection.read_exact(name.size)) else fail Refusal.bad_chunk)
     batched_bytes += name.size
     if batched_bytes >= batch_size or index == wanted.size - 1 {
-      room.when_free(() => change((state, tx) => state.receive(id, batch, tx.now)))
+      room.change_when_free((state, tx) => state.receive(id, batch, tx.now))
       batch.clear()
       batched_bytes = 0
     }
