@@ -1,11 +1,11 @@
 // Shows what snapshots hold.
 import error
-import unicode
 import /share/listing
 import /share/protocol { BackupId }
 import /share/selection { Selection }
 import ./paths
 import ./session { bad_reply, Session }
+import ./tables { Column }
 
 pub fn files(edit server: Session, id: BackupId, chosen: Selection) {
   server.send("FILES {id} {chosen.text()}")
@@ -20,15 +20,17 @@ pub fn files(edit server: Session, id: BackupId, chosen: Selection) {
   }
 }
 
+const version_columns: List<Column> = [
+  ("ID", :right),
+  ("STARTED", :left),
+  ("BYTES", :right),
+  ("VERSION", :right),
+  ("LABEL", :left),
+]
+
 pub fn versions(edit server: Session, path: [u8]) {
   server.send("VERSIONS\n{listing.encode_path(path)}\n")
   count = server.read_number("OK")
   if count == 0 { fail error.other("no snapshot has that file") }
-
-  var rows: List<List<Text>> = [["ID", "STARTED", "BYTES", "VERSION", "LABEL"]]
-  for _ in 0..count {
-    rows.push(server.read_line().split(' ').map(word => Text(word)))
-  }
-
-  Console.print(unicode.format_table(rows, [:right, :left, :right, :right]).trim_end())
+  tables.read_and_print(edit server, version_columns, count)
 }

@@ -1,17 +1,17 @@
 // The program that a laptop runs.
 import cli
-import error
 import io
 import settings
-import unicode
 import /share/listing { TreePath }
-import /share/protocol { BackupId, Label, Refusal }
+import /share/protocol { BackupId, Label }
 import /share/selection { Selection }
 import ./backup
 import ./browse
+import ./delete
+import ./list
 import ./paths { PathArgument }
 import ./restore
-import ./session { bad_reply, Session }
+import ./session { Session }
 
 data RestoreOptions {
   into: cli.File,              // the folder to create
@@ -62,56 +62,11 @@ fn back_up(take server: Session, label: Label, folder: Path) -> u8 {
   if summary.warnings > 0 { exit_with_warnings } else { 0 }
 }
 
-fn list(edit server: Session) {
-  server.send("LIST\n")
-  header = server.read_line()
-  ["OK", count, stored_bytes] = header.split(' ').list() else fail bad_reply()
-
-  var rows: List<List<Text>> = [["ID", "KIND", "STARTED", "BYTES", "FREES", "LABEL"]]
-  for _ in 0..session.parse_number(count) {
-    rows.push(server.read_line().split(' ').map(word => Text(word)))
-  }
-
-  Console.print(unicode.format_table(rows, [:right, :left, :left, :right, :right]).trim_end())
-  Console.print("the server stores {session.parse_number(stored_bytes)} bytes for all laptops")
-}
-
-fn delete(edit server: Session, ids: [BackupId], is_dry_run: Bool) {
-  claim before Session.send(_, request) {
-    if is_dry_run { request.starts_with("FREES ") }
-  }
-
-  id_lines = "{ids.size}\n" + ids.map(id => "{id}\n").join("")
-  if is_dry_run {
-    server.send("FREES {id_lines}")
-    Console.print("would free {read_total(edit server, ids)} bytes")
-  } else {
-    server.send(if ids is [id] { "DELETE {id}\n" } else { "CLEAR {id_lines}" })
-    Console.print("freed {read_total(edit server, ids)} bytes")
-  }
-}
-
-fn read_total(edit server: Session, ids: [BackupId]) -> Size {
-  loop {
-    line = server.read_line()
-    match line.split(' ').list() {
-      ["WAIT"] => {}
-      ["OK", total] => return session.parse_number(total)
-      ["ABSENT", word] => {
-        id = protocol.parse_backup_id(word) else fail bad_reply()
-        if ids.size > 1 { io.print_error("client: you have no backup {id}") }
-        fail error.other(Refusal.missing.meaning)
-      }
-      else => fail bad_reply()
-    }
-  }
-}
-
 fn run(options: Options, token: settings.Secret) -> u8 {
   var server = session.open(options.server, token)
   match options.command {
     :backup(label, folder) => return back_up(server, label, folder.path())
-    :list => list(edit server)
+    :list => list.run(edit server)
     :files(id, none) => browse.files(edit server, id, Selection.everything())
     :files(id, some(given)) => browse.files(edit server, id, Selection.under(given.path))
     :versions(given) => browse.versions(edit server, given.path)
@@ -119,7 +74,7 @@ fn run(options: Options, token: settings.Secret) -> u8 {
       chosen = selection_of(given.only, given.except) else panic("the options were checked")
       restore.run(edit server, id, chosen, given.into.path())
     }
-    :delete(ids, given) => delete(edit server, Set.of(ids).keys(), given.dry_run)
+    :delete(ids, given) => delete.run(edit server, Set.of(ids).keys(), given.dry_run)
   }
 
   0
