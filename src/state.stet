@@ -254,8 +254,12 @@ pub fn State.receive(edit self, id: BackupId, chunks: [Chunk], now: Moment) {
   })
 }
 
-pub fn State.finish(edit self, id: BackupId) {
+// Only `State.finish` makes one, so a change that returns it is the one that finished this upload.
+pub type Receipt { pub readonly id: BackupId }
+
+pub fn State.finish(edit self, id: BackupId) -> Receipt {
   claim if succeeds { @is_sound_after(old self) and @changes_only(old self, id) }
+  claim if succeeds { result.id == id }
 
   // An upload that owes nothing becomes a snapshot with the same listing, which can be restored.
   claim succeeds == (old self).is_ready(id)
@@ -269,6 +273,7 @@ pub fn State.finish(edit self, id: BackupId) {
   if not upload.wanted.is_empty() { fail Refusal.bad_request }
   @backups.put(id, Backup { ..backup, stage: :finished })
   prove if (old self).is_valid() { @is_whole(id) } by { snapshots_are_whole(self, id) }
+  Receipt { id }
 }
 
 // ## Restoring

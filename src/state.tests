@@ -26,7 +26,7 @@ test "an upload can't go on or finish until it has sent what it was asked for" {
   expect state.receive(id, [chunk_of("three")], now) fails Refusal.bad_chunk
 
   state.receive(id, [chunk_of("one")], now)
-  state.finish(id)
+  _ = state.finish(id)
   expect state.add_page(id, file_of("b", []), now) fails Refusal.missing
 }
 
@@ -60,7 +60,7 @@ test "no figure is given until a deleted backup has released all of its chunks" 
       }
     }
 
-    state.finish(id)
+    _ = state.finish(id)
   }
 
   expect state.delete("ann", 1) == 0
@@ -140,7 +140,7 @@ fn save_damaged_state() -> u8 {
       tx.skip_proof()
       _ = state.begin("ann", "home", now)
       _ = state.add_page(1, file_of("a", []), now)
-      state.finish(1)
+      _ = state.finish(1)
       state.deleted.put(2, 1)
     })
   }
@@ -214,7 +214,7 @@ fn continue_upload(edit state: State, edit backups: List<ModelBackup>, index: Si
   if backup.owed.pop() is some(piece) {
     state.receive(backup.id, [chunk_of(piece)], now)
   } else if Sim.below(3) == 0 {
-    state.finish(backup.id)
+    _ = state.finish(backup.id)
     backup.is_finished = true
   } else {
     listed = [sim.one_of(all_pieces), sim.one_of(all_pieces)]

@@ -7,7 +7,7 @@ import /share/listing { Entry }
 import /share/protocol { BackupId, EntryCount, Label, Refusal }
 import ./connected { Connected }
 import ./room
-import ./state { change, database, State }
+import ./state { change, database, Receipt, State }
 import ./wire { read_request, read_text_line }
 
 // Chunks are saved in batches of about this many bytes, which share a sync.
@@ -68,9 +68,15 @@ spec fn is_verified(name: ChunkId) -> Bool { chunk.verify(name) returned some(_)
 fn finish(id: BackupId) {
   claim if succeeds { State.finish(id: id) returned _ }
   claim if succeeds { last change returned _ }
-  claim if succeeds { saved_state.Database.change returned _ }
 
-  room.change_when_free((state, _) => state.finish(id))
+  // The change that was saved is the one that finished the upload, since it gave back the receipt.
+  claim if succeeds {
+    any saved_state.Database<State>.change<Receipt>(_, _) returned receipt {
+      State.finish(id: id) returned receipt and receipt.id == id
+    }
+  }
+
+  _ = room.change_when_free((state, _) => state.finish(id))
 }
 
 fn read_page(edit connection: Connection, count: EntryCount) -> List<Entry> {

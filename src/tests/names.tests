@@ -184,7 +184,7 @@ fn save_long_name() -> u8 {
     state.change((saved, tx) => {
       id = saved.begin("ann", "home", tx.now)
       _ = saved.add_page(id, entries, tx.now)
-      saved.finish(id)
+      _ = saved.finish(id)
     })
   }
 
