@@ -27,7 +27,6 @@
 - Folders' warnings come after all others. If checking them takes about a minute, the client finishes the snapshot before it checks the rest, so it may also warn of a change from just after the walk.
 
 ### Restoring and browsing
-- The client restores only into a folder that doesn't exist yet.
 - A restore whose snapshot is deleted meanwhile may end with `ERR missing`.
 - A stopped restore prints `error: the restore was stopped`. SIGINT stops one even if a script started it with `&`, but SIGHUP doesn't under `nohup`.
 - A name that begins `.partial-tree-of-` is restored as `restoring-…`, and renamed just after the folder appears. A restore that's killed outright or fails at that moment leaves it so.

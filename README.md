@@ -1,35 +1,65 @@
 # Backup Without Repeats
 
-A TCP backup server for an office's laptops, and a client for it. The client cuts files wherever a rolling checksum hits a pattern, and sends the list. The server asks only for the chunks that it doesn't have, checks each against its SHA-256 hash, and shares them among all snapshots. It says how much space deleting each snapshot would free, and reclaims that while other uploads go on.
+This is a backup server for an office's laptops, and the client that each laptop runs. A backup saves a folder as a *snapshot*, which you can restore later, in whole or in part.
 
-## Running it
-Build both programs with `stet release`. Give each laptop a name and a token of 16 or more random characters, and start the server:
+An office's laptops hold mostly the same files, and those change little from day to day, so the server stores what they share only once. The client cuts each file into *chunks*, at places that depend on its contents, and sends their SHA-256 hashes. The server asks only for the chunks that it doesn't have. It also tells you how much space deleting a snapshot would free, and reclaims that space while other backups go on.
 
-    export TOKENS=ann:5f2c9e41b7a8d063,bo:c81d44f09be2a7f5
-    out/main --listen 127.0.0.1:7070 --data data &
+## Backing up and restoring a folder
+Run these commands in the project's top folder. A line that begins with `$` is a command, and the lines below it are what it prints.
 
-Then, as a laptop:
+First build both programs with `stet release`. Then start the server, with a name and a token for each laptop. Outside this example, make up your own tokens, of 16 or more random characters.
 
-    export BACKUP_TOKEN=5f2c9e41b7a8d063
-    out/client --server 127.0.0.1:7070 backup monday src
-    out/client --server 127.0.0.1:7070 list
-    out/client --server 127.0.0.1:7070 restore 1 --into /tmp/restored
-    out/client --server 127.0.0.1:7070 delete 1
+    $ export TOKENS=ann:5f2c9e41b7a8d063,bo:c81d44f09be2a7f5
+    $ out/main --listen 127.0.0.1:7070 --data data 2> server.log
+    listening on 127.0.0.1:7070
 
-In `list`, FREES is the space that deleting that backup would free. If a backup is interrupted, run it again within a day, and what the server saved isn't sent twice.
+The server runs until you press Ctrl-C, and keeps the backups in the folder `data`. In a second terminal, act as Ann's laptop. Make a small folder, and back it up with the label `monday`:
 
-A snapshot has files and folders with their modes, but no times or owners. A restore keeps the modes, except that only you can write, and you can always use a folder. The new folder itself is private, so `chmod` it if you want to share it. The client warns, finishes the snapshot and exits with 3 if it leaves out a link, a special file, a name of over 255 bytes or something that it can't open, or if a file changed while it was read. The snapshot then has what was read of that file. A change is noticed by the file's size and its times of modification and change, so renaming it or setting its mode counts too. One that moves none of those is missed, as can happen within a tick of the disk's clock or through a memory mapping.
+    $ export BACKUP_TOKEN=5f2c9e41b7a8d063
+    $ mkdir -p tmp/home/docs/old
+    $ echo 'Buy milk.' > tmp/home/docs/plan.txt
+    $ echo 'Dear Bo, all is well.' > tmp/home/letter.txt
+    $ out/client --server 127.0.0.1:7070 backup monday tmp/home
+    snapshot 1: 2 files, 32 bytes, 32 sent
 
-The same goes for a folder, including the top one, if a name in it is added, removed or replaced between the client's listing it and its having been through the whole tree. That gets one warning, `client: PATH changed while it was read`, so a file that's moved about is never left out without one. The warning names the folder, and the snapshot may lack that file or have it twice, so back up again. Here too the client goes by the times, so it also warns if a folder is renamed or its mode is set. It misses a change within a tick of the disk's clock, or on a disk that doesn't keep folders' times.
+Now change one file, and back up again. Only what's new is sent.
 
-If an unchanged file can't be read to its end, as with a bad sector, the snapshot keeps the chunks that were cut before the failure, which may be none. The client warns of how many bytes are kept, finishes the snapshot and exits with 3.
+    $ echo 'Buy tea.' > tmp/home/docs/plan.txt
+    $ out/client --server 127.0.0.1:7070 backup tuesday tmp/home
+    snapshot 2: 2 files, 31 bytes, 9 sent
+    $ out/client --server 127.0.0.1:7070 list
+    ID  KIND      STARTED                   BYTES  FREES  LABEL
+     1  snapshot  2027-01-07T12:00:00.000Z     32     10  monday
+     2  snapshot  2027-01-07T12:00:05.000Z     31      9  tuesday
+    the server stores 41 bytes for all laptops
 
-If you stop a restore with Ctrl-C, SIGTERM or SIGHUP, it removes all that it wrote, and then ends by that signal. That can take a few seconds for each 100,000 files, and another Ctrl-C doesn't cut it short. One that's already whole stays, and exits with 0. A harder kill, such as `kill -9` or a power cut, leaves a hidden folder beside the new one, as `src/.partial-tree-of-back` for `--into src/back`. Remove that with `rm -r`, or run the restore again, which clears it. Until then a backup of `src` takes it in.
+Your times will differ. FREES is the space that deleting that backup would free. A backup that hasn't finished is listed as an `upload`. If one is interrupted, run it again within a day, and what the server saved isn't sent twice.
+
+To restore a snapshot, give its id and a folder that doesn't exist yet:
+
+    $ out/client --server 127.0.0.1:7070 restore 1 --into tmp/restored
+    $ cat tmp/restored/docs/plan.txt
+    Buy milk.
+
+The client exits with 0 if all went well, with 1 if it failed, and with 2 if the command was wrong. A backup that finished with [warnings](#a-backups-warnings) exits with 3.
+
+## How far you can trust it
+The programs are written in Stet, whose compiler proves claims about the code. It's proved that the server keeps every chunk that a snapshot relies on, that a snapshot goes only when its owner deletes it, and that a backup's FREES is the size of the chunks that only it uses. Those proofs assume that the server's disk keeps what was saved.
+
+The whole trip from a laptop's files back to files is only tested, and so is surviving a crash, a full disk or a damaged one. The last three sections of this page, from [What's proved](#whats-proved) on, have the full lists.
 
 ## Getting one file back
-    out/client --server 127.0.0.1:7070 files 1 docs
-    out/client --server 127.0.0.1:7070 versions docs/plan.txt
-    out/client --server 127.0.0.1:7070 restore 1 --only docs --except docs/old --into /tmp/found
+These commands carry on from the example above.
+
+    $ out/client --server 127.0.0.1:7070 files 1 docs
+    folder 755 - docs
+    folder 755 - docs/old
+    file 644 10 docs/plan.txt
+    $ out/client --server 127.0.0.1:7070 versions docs/plan.txt
+    ID  STARTED                   BYTES  VERSION  LABEL
+     1  2027-01-07T12:00:00.000Z     10        1  monday
+     2  2027-01-07T12:00:05.000Z      9        2  tuesday
+    $ out/client --server 127.0.0.1:7070 restore 1 --only docs --except docs/old --into tmp/found
 
 A PATH is relative to the backed-up folder, and covers that entry and everything below it, by whole names. Each byte of a backslash, a control character or invalid UTF-8 is printed as `\xNN`, and a PATH is read in that form. A leading `./` and a trailing `/` are ignored, so write `./-x` for a name that begins with a dash. A bad PATH is a usage error, with exit 2.
 - `files ID [PATH]` prints `file MODE BYTES PATH` or `folder MODE - PATH` for each entry that PATH covers, or else for all.
@@ -38,17 +68,40 @@ A PATH is relative to the backed-up folder, and covers that entry and everything
 
 If the snapshot lacks a PATH, `files` or `restore` says so and exits with 1, and nothing is created.
 
-## Clearing out several backups
-    out/client --server 127.0.0.1:7070 delete --dry-run 1 2 3
-    out/client --server 127.0.0.1:7070 delete 1 2 3
+## Deleting backups
+    $ out/client --server 127.0.0.1:7070 delete --dry-run 1 2
+    would free 41 bytes
+    $ out/client --server 127.0.0.1:7070 delete 1 2
+    freed 41 bytes
 
 `delete` takes 1 to 1,000 different ids of snapshots or uploads, and prints `freed N bytes` for them all. With `--dry-run` it changes nothing, and prints `would free N bytes`. **That can be more than their FREES add up to,** since a chunk that they share only with each other is in nobody's FREES, and goes once they all do.
+
+`delete` takes an upload even if it's still running, and that backup then fails. In `list`, it looks just like one that was abandoned.
 
 If any id isn't one of your backups, it deletes nothing and exits with 1. If you gave several, it names the lowest such id. No id, a malformed one or too many is a usage error, with exit 2.
 
 The backups are deleted one at a time, oldest first, while other laptops' backups and restores go on. If the server fails or you stop the client, each is either deleted or untouched. `list` shows which, so run `delete` again with those that are left.
 
 Once you've stopped `delete`, with one id or several, your next `list` is final: that command deletes nothing that it shows. **That needs your hang-up to reach the server.** If the connection dies silently, as when the laptop sleeps or loses its network, the server can't tell, and may go on to delete every backup that you named.
+
+## What a snapshot keeps
+A snapshot has files and folders with their modes, but no times or owners. Extended attributes and the setuid, setgid and sticky bits are dropped with no warning. Hard links come back as separate files.
+
+A restore keeps the rest of each mode, except that only you can write, and you can always use a folder. The new folder itself is private, so `chmod` it if you want to share it.
+
+## A backup's warnings
+In each of these cases, the client warns, finishes the snapshot and exits with 3. **A snapshot doesn't record its backup's warnings,** so a restore doesn't repeat them.
+- **Something is left out.** That happens to a symbolic link, a special file, a name of over 255 bytes, and anything that the client can't open.
+- **A file changed while it was read.** The snapshot then has what was read of that file.
+- **An unchanged file can't be read to its end,** as with a bad sector. The snapshot keeps the chunks that were cut before the failure, which may be none, and the warning says how many bytes are kept.
+- **A folder changed.** That means that a name in it was added, removed or replaced between the client's listing it and its having been through the whole tree. Each such folder, including the top one, gets one warning, `client: PATH changed while it was read`. So a file that's moved about is never left out without one. The snapshot may lack that file or have it twice, so back up again.
+
+The client notices a change by the size and the times of modification and change. So it also warns if a file or a folder is renamed, or its mode is set. It misses a change that moves none of those, as can happen within a tick of the disk's clock, through a memory mapping, or on a disk that doesn't keep folders' times.
+
+## If you stop a restore
+If you stop a restore with Ctrl-C, SIGTERM or SIGHUP, it removes all that it wrote, and then ends by that signal. That can take a few seconds for each 100,000 files, and another Ctrl-C doesn't cut it short. One that's already whole stays, and exits with 0.
+
+A harder kill, such as `kill -9` or a power cut, leaves a hidden folder beside the new one, as `src/.partial-tree-of-back` for `--into src/back`. Remove that with `rm -r`, or run the restore again, which clears it. Until then a backup of `src` takes it in.
 
 ## If the server's disk fills up
 A backup then fails with "error: the server is out of space", while `list`, `delete` and restores still work. Delete some backups, and run it again.
@@ -79,6 +132,8 @@ When the refusal appears, act soon. Backups and restores that meet no damage go 
 4. The store replaces its files as it merges them, so no copy may have that name. Then use a whole good copy as the data folder, which loses what was saved since, or else an empty folder. Do the same if the log says that the journal is damaged, in which case the server won't start.
 5. Have every laptop back up again.
 
+**If the disk loses the end of the store's journal after a crash, the server still starts.** The latest snapshots are then lost, and their ids are given again. So if you doubt the disk after a crash, have every laptop check its `list` and back up again.
+
 ## Limits
 - Damage is noticed only when the data is read from the disk. A chunk that the store or the system still has in memory counts as read back, so a backup can be confirmed over damage that shows only later.
 - Nothing is encrypted, so use it on a network that you trust, or through a tunnel.
@@ -92,6 +147,8 @@ When the refusal appears, act soon. Backups and restores that meet no damage go 
 - The client makes every restore by `PICK`, and uses `CLEAR` and `FREES`, so upgrade the server before the laptops.
 - A file that's merely open for writing gets no warning. Close a database before backing it up.
 - There's no quota of bytes, so one laptop can fill the server's disk.
+
+On one test machine, a first backup of 4 GB ran at 80 MB/s, a repeat at 200 MB/s and a restore at 400 MB/s, with the server in 150 MB of memory. Reclaiming those 4 GB took 20 seconds. `versions` took under half a second for 365 snapshots of 50,000 files, which slow/year.py checks against a limit of 10.
 
 ## The protocol
 A request is a line of words. A refusal is `ERR word` (share/protocol.stet explains each), and ends the connection.
@@ -138,7 +195,7 @@ The proofs take the store's word for what its tables do and for when a change is
 - Each request acts for the laptop that signed in, and a restore, a `FILES` or a deletion touches only a backup that it names. So nobody is given someone else's listing.
 - `CLEAR` deletes nothing until all of its ids have been found to be that laptop's.
 - A dry run's request, `FREES`, changes nothing. That it refuses someone else's ids is only tested.
-- A connection adds only to the upload that it began, and `FINISH` gets its `OK` only after the store has saved that upload as a snapshot.
+- A connection adds only to the upload that it began, and `FINISH` gets its `OK` only after the store has saved the change that made that upload a snapshot.
 - Before an upload is finished, each chunk that it listed has had bytes checked against its name since that upload began.
 
 **Of the rule that chooses files and folders by their paths:**
@@ -157,19 +214,18 @@ The proofs take the store's word for what its tables do and for when a change is
 - The pool checks that the store's search for a chunk's holders gives no other chunk's. A total that overflows, or a page or chunk that's missing, is a panic, and saves nothing. Any of these ends one connection, with `ERR failed`, or one attempt to reclaim space, and the server goes on.
 
 ## What's only tested
-- Parsing requests, saving the entries that were sent, and writing the replies, including the whole of a restore's. Those replies are compared with a plain model.
-- That `PICK` and `FILES` send just the entries that are chosen, each with its own chunks or size, and notice a path that's absent.
-- That `CLEAR` deletes every backup that it names, and frees what `FREES` said if nothing came between them.
-- That a deletion stops if its laptop hangs up, and that the next `list` is final.
-- Finding a file in each snapshot and numbering its versions, and printing and reading a PATH.
-- That damage or a deletion never makes a short answer look whole, and that the right file is named as damaged.
-- That confirmed snapshots and deletions survive crashes, power failures and a failing disk.
-- That the bytes checked for a chunk that isn't sent are the stored ones, and that a request that meets damaged data gets `ERR damaged`.
-- That the tests of a page's order and of its names' lengths refuse just the listings that couldn't be restored.
-- That space is reclaimed, and a silent upload deleted, without being asked for.
-- That freed space goes back to a disk that needs it, and that a backup waits for it. slow/full_disk.py checks that with the built programs, on an emulated disk of 4,000 MB.
-- That the server waits for a laptop whose disk is slow.
-- That a stopped restore leaves the whole folder or nothing.
-- The rest of the client, and so the whole trip from a laptop's files back to files. That includes walking the folder, sending the listing, and warning of just the files and folders that change or can't be opened or read.
-
-On one test machine, a first backup of 4 GB ran at 80 MB/s, a repeat at 200 MB/s and a restore at 400 MB/s, with the server in 150 MB of memory. Reclaiming those 4 GB took 20 seconds. `versions` took under half a second for 365 snapshots of 50,000 files, which slow/year.py checks against a limit of 10.
+The tests in src/tests run both programs on a simulated network, disk and clock, and the scripts in test/ run the built programs. They check the following, which no proof covers.
+- The server parses requests, saves the entries that were sent, and writes the right replies, including the whole of a restore's. Those replies are compared with a plain model.
+- `PICK` and `FILES` send just the entries that are chosen, each with its own chunks or size, and notice a path that's absent.
+- `CLEAR` deletes every backup that it names, and frees what `FREES` said if nothing came between them.
+- A deletion stops if its laptop hangs up, and the next `list` is final.
+- `versions` finds a file in each snapshot and numbers its contents, and a PATH that's printed can be read back.
+- Damage or a deletion never makes a short answer look whole, and the right file is named as damaged.
+- Confirmed snapshots and deletions survive crashes, power failures and a failing disk.
+- The bytes that are checked for a chunk that isn't sent are the stored ones, and a request that meets damaged data gets `ERR damaged`.
+- The tests of a page's order and of its names' lengths refuse just the listings that couldn't be restored.
+- Space is reclaimed, and a silent upload is deleted, without being asked for.
+- Freed space goes back to a disk that needs it, and a backup waits for it. slow/full_disk.py checks that with the built programs, on an emulated disk of 4,000 MB.
+- The server waits for a laptop whose disk is slow.
+- A stopped restore leaves the whole folder or nothing.
+- The rest of the client works, and so a laptop's files come back as they were. That includes walking the folder, sending the listing, and warning of just the files and folders that change or can't be opened or read.
